@@ -1,0 +1,12 @@
+// The unit that the device reads, writes and shares.
+
+pub const block_size = 4096
+
+pub fn is_zero(data: [u8]) -> Bool {
+  require data.size == block_size
+  claim result == every byte in data { byte == 0 }
+
+  data == zeros
+}
+
+const zeros = [u8(0); block_size]
