@@ -9,4 +9,4 @@ pub fn is_zero(data: [u8]) -> Bool {
   data == zeros
 }
 
-const zeros = [u8(0); block_size]
+pub const zeros = [u8(0); block_size]

@@ -1,6 +1,6 @@
 // Simulated storage: numbered blocks in memory, with a count of the work that's done on them.
 
-import ./block { block_size }
+import ./block { block_size, zeros }
 
 // The bytes are one zeroed allocation, so the system only supplies the parts that get written.
 pub type Storage {
@@ -12,6 +12,7 @@ pub type Storage {
 
 pub fn Storage.new(size: Size) -> Storage {
   claim result.size == size
+  claim every number in 0..size { result.block(number) == zeros }
 
   Storage { bytes: List.filled(size * block_size, u8(0)), size }
 }

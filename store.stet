@@ -1,0 +1,73 @@
+// The data itself: what each address holds, and the only code that changes it.
+//
+// The index merely hints at a copy that may hold the same bytes. Everything here is right for any
+// hint, so a fingerprint that collides or has gone stale can only cost space.
+
+import ./block { block_size, zeros }
+import ./mapping { Capacity, CopyId, Mapping, no_copy }
+import ./storage { Storage }
+
+// A copy's number is its block on the storage. The block for no_copy is never written, so it reads
+// as zeros and takes no memory.
+pub type Store { pub readonly mapping: Mapping, pub readonly storage: Storage }
+  claim @storage.size == @mapping.references.size
+  claim @storage.block(no_copy) == zeros
+
+pub fn Store.new(addresses: Size, capacity: Capacity) -> Store {
+  claim result.size() == addresses
+  claim every address in 0..addresses { result.contents(address) == zeros }
+
+  Store { mapping: Mapping(addresses, capacity), storage: Storage(capacity + 1) }
+}
+
+// The number of addresses.
+pub fn Store.size(self) -> Size { @mapping.copies.size }
+
+pub fn Store.contents(self, address: Int) -> [u8] {
+  require 0 <= address < @size()
+
+  @storage.block(@mapping.copies[address])
+}
+
+// Makes an address hold zeros.
+pub fn Store.clear(edit self, address: Int) {
+  require 0 <= address < @size()
+  claim @differs_only_at(old self, address) and @contents(address) == zeros
+  claim @mapping.copies[address] == no_copy and @mapping.used() <= (old self).mapping.used()
+
+  @mapping.point(address, no_copy)
+}
+
+// Makes an address hold the data, and returns the copy that has it. That's the hinted copy if its
+// bytes are the same and its count isn't full. Returns none, with nothing changed, if there's no
+// room for a copy that's needed.
+pub fn Store.write(edit self, address: Int, data: [u8], hint: CopyId) -> CopyId? {
+  require 0 <= address < @size(), data.size == block_size
+  claim @differs_only_at(old self, address)
+  claim @contents(address) == if result is none { (old self).contents(address) } else { data }
+  claim if result is none { @mapping.used() == @mapping.capacity() }
+  claim if (old self).mapping.can_share(hint) and (old self).storage.block(hint) == data {
+    result == hint
+  }
+
+  if @mapping.can_share(hint) and @storage.holds(hint, data) {
+    @mapping.point(address, hint)
+    return hint
+  }
+
+  // Writing what an address already holds mustn't split it from a shared copy, even one whose count
+  // is full or that the index has forgotten.
+  current = @mapping.copies[address]
+  if @mapping.references[current] > 1 and @storage.holds(current, data) { return current }
+
+  id = try @mapping.make_private(address)
+  @storage.write(id, data)
+  id
+}
+
+// Whether every other address holds what it held before.
+pub spec fn Store.differs_only_at(self, before: Store, address: Int) -> Bool {
+  @size() == before.size() and every other in 0..@size() {
+    other == address or @contents(other) == before.contents(other)
+  }
+}

@@ -1,0 +1,54 @@
+import ./mapping { max_references }
+
+fn filled(byte: u8) -> [u8; block_size] { [byte; block_size] }
+
+test "a hinted copy with the same bytes is shared, and not written again" {
+  var store = Store(2, 2)
+  expect store.write(0, filled(1), no_copy) == 1
+  expect store.write(1, filled(1), 1) == 1
+  expect store.mapping.used() == 1 and store.storage.writes == 1
+}
+
+test "a hinted copy that differs in one byte isn't shared" {
+  var store = Store(2, 2), other = filled(1)
+  other[each(0, block_size - 1)] = 2
+  expect store.write(0, filled(1), no_copy) == 1
+  expect store.write(1, other, 1) == 2
+  expect store.contents(0) == filled(1) and store.contents(1) == other
+}
+
+test "a freed copy isn't shared, though it still has the bytes" {
+  var store = Store(3, 2)
+  expect store.write(0, filled(1), no_copy) == 1
+  store.clear(0)
+  expect store.write(1, filled(1), 1) is not none
+  expect store.write(2, filled(2), no_copy) is not none
+  expect store.contents(0) == zeros and store.contents(1) == filled(1)
+}
+
+test "a full count gets a new address a fresh copy, and leaves the old ones where they are" {
+  var store = Store(max_references + 1, 2)
+  for address in 0..max_references { expect store.write(address, filled(1), 1) == 1 }
+  expect store.write(3, filled(1), 1) == 1
+  expect store.write(max_references, filled(1), 1) == 2
+}
+
+type Few = u8 where it < 5
+type Step = write(Few, Few, Few) | clear(Few)
+
+test "whatever is hinted, it holds what a plain list of blocks does" (steps: List<Step>) {
+  var store = Store(5, 3), model = [u8(0); 5]
+  for step in steps {
+    match step {
+      :write(address, byte, hint) => {
+        if store.write(address, filled(byte), hint) is not none { model[address] = byte }
+      }
+      :clear(address) => {
+        store.clear(address)
+        model[address] = 0
+      }
+    }
+
+    for address, byte in model { expect store.contents(address) == filled(byte) }
+  }
+}
