@@ -1,0 +1,28 @@
+// Blocks and devices for the tests.
+
+import ./dedup { Device, block_size }
+
+// A block that's different for each number, and is all zeros for 0.
+pub fn numbered(number: Int) -> [u8; block_size] {
+  var data = [u8(0); block_size]
+  data.store_le64(number % 512 * 8, u64(number))
+  data
+}
+
+pub fn blocks(numbers: [Int]) -> List<u8> {
+  var data = List<u8>()
+  for number in numbers { data.extend(numbered(number)) }
+  data
+}
+
+// Whether the device has these numbered blocks, from the address on.
+pub fn holds(device: Device, address: Int, numbers: [Int]) -> Bool {
+  var buffer = List.filled(numbers.size * block_size, u8(0xff))
+  device.read(address, edit buffer)
+  buffer == blocks(numbers)
+}
+
+// The logical and the physical blocks in use.
+pub fn used(device: Device) -> (Int, Int) {
+  (device.usage().logical_used, device.usage().physical_used)
+}
