@@ -3,6 +3,8 @@
 pub module
 
 import ./block { is_zero, zeros }
+import ./fingerprint
+import ./hash_table { HashTable }
 import ./mapping { no_copy }
 import ./store { Store }
 
@@ -15,8 +17,14 @@ pub const max_references = mapping.max_references
 // How many blocks of data the storage has room for.
 pub type Capacity = mapping.Capacity
 
+// The index's memory, in bytes.
+pub type IndexSize = Size where it >= min_index_bytes
+
+pub const min_index_bytes = 128 << 10
+pub const default_index_bytes = 4 << 20
+
 // It's unique so that a slip can't copy the whole storage.
-pub unique type Device { store: Store }
+pub unique type Device { store: Store, index: HashTable }
 
 pub type Error =
   | out_of_range   // Some of the blocks aren't on the device. Nothing was changed.
@@ -39,14 +47,19 @@ pub data Usage {
   logical_used: Int,     // The addresses that hold anything but zeros.
   physical_blocks: Int,  // The copies that the storage has room for.
   physical_used: Int,    // The copies that it holds.
+  index_bytes: Int,      // The index's memory, which never changes.
 }
 
 // Makes a device that holds zeros. It may have more logical blocks than physical ones.
-pub fn Device.new(logical_blocks: Size, physical_blocks: Capacity) -> Device {
+pub fn Device.new(
+  logical_blocks: Size,
+  physical_blocks: Capacity,
+  index_bytes: IndexSize = default_index_bytes,
+) -> Device {
   claim result.size() == logical_blocks
   claim every address in 0..logical_blocks { result.contents(address) == zeros }
 
-  Device { store: Store(logical_blocks, physical_blocks) }
+  Device { store: Store(logical_blocks, physical_blocks), index: HashTable(index_bytes) }
 }
 
 // The number of logical blocks.
@@ -122,6 +135,7 @@ pub fn Device.usage(self) -> Usage {
     logical_used: @store.mapping.mapped,
     physical_blocks: @store.mapping.capacity(),
     physical_used: @store.mapping.used(),
+    index_bytes: @index.bytes(),
   }
 }
 
@@ -141,7 +155,10 @@ fn Device.write_block(edit self, address: Int, data: [u8]) -> Bool {
     return true
   }
 
-  @store.write(address, data, no_copy) is not none
+  print = fingerprint.of(data)
+  id = @store.write(address, data, @index.get(print) else no_copy) else return false
+  @index.put(print, id)
+  true
 }
 
 fn Device.block_count(self, address: Int, bytes: Size) -> Size {

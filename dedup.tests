@@ -1,3 +1,4 @@
+import random
 import ./helpers { blocks, holds, used }
 
 test "blocks read back as they were written, and as zeros until then" {
@@ -5,8 +6,8 @@ test "blocks read back as they were written, and as zeros until then" {
   device.write(1, blocks([1, 2, 3]))
   device.write(2, blocks([4]))
   expect holds(device, 0, [0, 1, 4, 3, 0])
-  expect device.usage()
-    == Usage { logical_blocks: 5, logical_used: 3, physical_blocks: 4, physical_used: 3 }
+  expect used(device) == (3, 3)
+  expect device.usage().logical_blocks == 5 and device.usage().physical_blocks == 4
 }
 
 test "zeros need no storage at all" {
@@ -64,4 +65,58 @@ test "failures explain themselves" {
   expect "{Error.out_of_range}" == "the blocks aren't all on the device"
   expect "{Error.partial_block}" == "the size isn't a multiple of 4096 bytes"
   expect "{Error.no_space(1)}" == "the storage is full, after writing 1 block"
+}
+
+test "identical blocks share one copy, until the last of them goes" {
+  var device = Device(5, 5)
+  device.write(0, blocks([1, 2, 1, 1, 2]))
+  expect used(device) == (5, 2)
+  device.write(0, blocks([3]))
+  device.discard(1, 2)
+  expect holds(device, 0, [3, 0, 0, 1, 2]) and used(device) == (3, 3)
+  device.discard(3, 2)
+  expect used(device) == (1, 1)
+}
+
+test "full storage still takes duplicates, and won't overwrite a shared copy" {
+  var device = Device(3, 1)
+  device.write(0, blocks([1, 1, 1]))
+  expect device.write(1, blocks([2])) fails :no_space(0)
+  expect holds(device, 0, [1, 1, 1])
+}
+
+test "every 256th duplicate gets a fresh copy, which is then shared in turn" {
+  var device = Device(600, 3)
+  for address in 0..600 {
+    device.write(address, blocks([1]))
+    expect used(device) == (address + 1, address / 255 + 1)
+  }
+
+  // The storage is full and so are the first two counts, but nothing here is new.
+  device.write(0, blocks([1].repeat(600)))
+  expect holds(device, 0, [1].repeat(600)) and used(device) == (600, 3)
+}
+
+test "a fingerprint that leads to a copy that's been reused does no harm" {
+  var device = Device(2, 2)
+  device.write(0, blocks([1]))
+  device.write(0, blocks([2, 1]))
+  expect holds(device, 0, [2, 1])
+}
+
+// The first word's low half cancels the fingerprint's first key, so its high half isn't hashed.
+fn colliding(variant: u32) -> [u8; block_size] {
+  var data = [u8(0); block_size], keys = random.new(1)
+  data.store_le32(0, u32.wrap(keys.next()))
+  data.store_le32(4, variant)
+  data
+}
+
+test "different blocks with the same fingerprint aren't shared" {
+  expect fingerprint.of(colliding(1)) == fingerprint.of(colliding(2))
+  var device = Device(2, 2), buffer = blocks([0, 0])
+  device.write(0, colliding(1))
+  device.write(1, colliding(2))
+  device.read(0, edit buffer)
+  expect buffer == concat([colliding(1), colliding(2)]) and used(device) == (2, 2)
 }

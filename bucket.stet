@@ -1,0 +1,36 @@
+// A few fingerprints, each with a number, in the order they were last put in.
+
+import ./fingerprint { Fingerprint }
+
+pub const ways = 16
+pub const bucket_bytes = ways * 8
+
+// An entry keeps only a fingerprint's low bits, as its tag. The high ones choose the bucket.
+pub type Bucket { tags: [u32; ways], values: [u32; ways] }
+
+pub fn Bucket.new() -> Bucket { Bucket { tags: [0; ways], values: [0; ways] } }
+
+// The top bit is set so that no tag is 0, which marks an empty way.
+fn tag_of(fingerprint: Fingerprint) -> u32 { u32.wrap(fingerprint) | 0x8000_0000 }
+
+// Tests all the tags at once, with no branch for each.
+fn Bucket.way_of(self, fingerprint: Fingerprint) -> Int? {
+  tag = tag_of(fingerprint)
+  var matches: u32 = 0
+  for way in 0..ways {
+    matches |= if @tags[way] == tag { u32(1) << way } else { 0 }
+  }
+
+  if matches == 0 { none } else { matches.trailing_zeros() }
+}
+
+pub fn Bucket.get(self, fingerprint: Fingerprint) -> u32? { @values[try @way_of(fingerprint)] }
+
+// Puts an entry first. It replaces the fingerprint's earlier entry, or else the last one.
+pub fn Bucket.put(edit self, fingerprint: Fingerprint, value: u32) {
+  dropped = @way_of(fingerprint) else ways - 1
+  @tags.copy_items(0, 1, dropped)
+  @values.copy_items(0, 1, dropped)
+  @tags[0] = tag_of(fingerprint)
+  @values[0] = value
+}

@@ -1,0 +1,12 @@
+test "an empty bucket finds nothing, even for a fingerprint of 0" {
+  expect Bucket().get(each(0, 1)) is none
+}
+
+test "a full bucket forgets the entry that was put in longest ago" {
+  var bucket = Bucket()
+  for n in 0..ways { bucket.put(u64(n), u32(n)) }
+  bucket.put(0, 100)
+  bucket.put(ways, 200)
+  expect bucket.get(0) == 100 and bucket.get(1) is none and bucket.get(ways) == 200
+  for n in 2..ways { expect bucket.get(u64(n)) == u32(n) }
+}

@@ -1,0 +1,28 @@
+// A table from fingerprints to numbers that never grows. It makes room by forgetting old entries,
+// and an operation touches one bucket.
+
+import ./bucket { Bucket, bucket_bytes }
+import ./fingerprint { Fingerprint }
+
+pub type HashTable { buckets: List<Bucket> }
+
+// Makes the largest table that fits in that many bytes.
+pub fn HashTable.new(bytes: Int) -> HashTable {
+  require bytes >= bucket_bytes
+
+  HashTable { buckets: List.filled(bytes / bucket_bytes, Bucket()) }
+}
+
+pub fn HashTable.bytes(self) -> Int { @buckets.size * bucket_bytes }
+
+fn HashTable.bucket(self, fingerprint: Fingerprint) -> edit Bucket {
+  @buckets[Int(fingerprint.mul_high(u64(@buckets.size)))]
+}
+
+pub fn HashTable.get(self, fingerprint: Fingerprint) -> u32? {
+  @bucket(fingerprint).get(fingerprint)
+}
+
+pub fn HashTable.put(edit self, fingerprint: Fingerprint, value: u32) {
+  @bucket(fingerprint).put(fingerprint, value)
+}
