@@ -3,7 +3,8 @@
 import ./fingerprint { Fingerprint }
 
 pub const ways = 16
-pub const bucket_bytes = ways * 8
+pub const entry_bytes = 8
+pub const bucket_bytes = ways * entry_bytes
 
 // An entry keeps only a fingerprint's low bits, as its tag. The high ones choose the bucket.
 pub type Bucket { tags: [u32; ways], values: [u32; ways] }
@@ -33,4 +34,25 @@ pub fn Bucket.put(edit self, fingerprint: Fingerprint, value: u32) {
   @values.copy_items(0, 1, dropped)
   @tags[0] = tag_of(fingerprint)
   @values[0] = value
+}
+
+// Whether `put` would keep the entries of all other fingerprints.
+pub fn Bucket.has_room_for(self, fingerprint: Fingerprint) -> Bool {
+  @tags[ways - 1] == 0 or @way_of(fingerprint) is not none
+}
+
+pub fn Bucket.encode(self, edit bytes: [u8]) {
+  require bytes.size == bucket_bytes
+
+  for way in 0..ways { bytes.store_le32(way * 4, @tags[way]) }
+  for way in 0..ways { bytes.store_le32((ways + way) * 4, @values[way]) }
+}
+
+pub fn Bucket.decode(bytes: [u8]) -> Bucket {
+  require bytes.size == bucket_bytes
+
+  var decoded = Bucket()
+  for way in 0..ways { decoded.tags[way] = bytes.load_le32(way * 4) }
+  for way in 0..ways { decoded.values[way] = bytes.load_le32((ways + way) * 4) }
+  decoded
 }

@@ -4,7 +4,7 @@ pub module
 
 import ./block { is_zero, zeros }
 import ./fingerprint
-import ./hash_table { HashTable }
+import ./index { Index }
 import ./mapping { no_copy }
 import ./store { Store }
 
@@ -20,11 +20,11 @@ pub type Capacity = mapping.Capacity
 // The index's memory, in bytes.
 pub type IndexSize = Size where it >= min_index_bytes
 
-pub const min_index_bytes = 128 << 10
+pub const min_index_bytes = index.min_bytes
 pub const default_index_bytes = 4 << 20
 
 // It's unique so that a slip can't copy the whole storage.
-pub unique type Device { store: Store, index: HashTable }
+pub unique type Device { store: Store, index: Index }
 
 pub type Error =
   | out_of_range   // Some of the blocks aren't on the device. Nothing was changed.
@@ -48,6 +48,7 @@ pub data Usage {
   physical_blocks: Int,  // The copies that the storage has room for.
   physical_used: Int,    // The copies that it holds.
   index_bytes: Int,      // The index's memory, which never changes.
+  index_blocks: Int,     // The storage that's set aside for its history, on top of physical_blocks.
 }
 
 // Makes a device that holds zeros. It may have more logical blocks than physical ones.
@@ -59,7 +60,7 @@ pub fn Device.new(
   claim result.size() == logical_blocks
   claim every address in 0..logical_blocks { result.contents(address) == zeros }
 
-  Device { store: Store(logical_blocks, physical_blocks), index: HashTable(index_bytes) }
+  Device { store: Store(logical_blocks, physical_blocks), index: Index(index_bytes) }
 }
 
 // The number of logical blocks.
@@ -136,6 +137,7 @@ pub fn Device.usage(self) -> Usage {
     physical_blocks: @store.mapping.capacity(),
     physical_used: @store.mapping.used(),
     index_bytes: @index.bytes(),
+    index_blocks: @index.history.storage.size,
   }
 }
 
@@ -156,8 +158,8 @@ fn Device.write_block(edit self, address: Int, data: [u8]) -> Bool {
   }
 
   print = fingerprint.of(data)
-  id = @store.write(address, data, @index.get(print) else no_copy) else return false
-  @index.put(print, id)
+  id = @store.write(address, data, @index.find(print) else no_copy) else return false
+  @index.record(print, id)
   true
 }
 

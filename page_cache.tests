@@ -1,0 +1,20 @@
+fn page_with(fingerprint: Fingerprint, id: CopyId) -> Page {
+  var made = Page()
+  made.put(fingerprint, id)
+  made
+}
+
+test "the newest page answers, whatever order they came in" {
+  var cache = PageCache(3)
+  for number in [4, 9, 6] { cache.insert(number, page_with(1, u32(number * 10))) }
+  expect cache.find(1) == Hit { number: 9, id: 90 } and cache.find(2) is none
+}
+
+test "the page that was used longest ago makes way" {
+  var cache = PageCache(2)
+  cache.insert(1, Page())
+  cache.insert(2, Page())
+  expect cache.touch(1)
+  cache.insert(3, Page())
+  expect cache.touch(1) and not cache.touch(2) and cache.touch(3)
+}
