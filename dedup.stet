@@ -6,6 +6,7 @@ import ./block { is_zero, zeros }
 import ./fingerprint
 import ./index { Index }
 import ./mapping { no_copy }
+import ./misses { Placement }
 import ./store { Store }
 
 // The size of a block in bytes. Addresses and sizes count blocks unless their names say otherwise.
@@ -41,6 +42,9 @@ Error is Shown {
     }
   }
 }
+
+// What the writes so far have cost the storage, in blocks.
+pub data Work { data_writes: Int, comparisons: Int, index_writes: Int, index_reads: Int }
 
 pub data Usage {
   logical_blocks: Int,   // The device's size.
@@ -141,6 +145,15 @@ pub fn Device.usage(self) -> Usage {
   }
 }
 
+pub fn Device.work(self) -> Work {
+  Work {
+    data_writes: @store.storage.writes,
+    comparisons: @store.storage.comparisons,
+    index_writes: @index.history.storage.writes,
+    index_reads: @index.history.reads,
+  }
+}
+
 // Returns false, with the address as it was, if there's no room.
 fn Device.write_block(edit self, address: Int, data: [u8]) -> Bool {
   require 0 <= address < @size(), data.size == block_size
@@ -158,9 +171,25 @@ fn Device.write_block(edit self, address: Int, data: [u8]) -> Bool {
   }
 
   print = fingerprint.of(data)
-  id = @store.write(address, data, @index.find(print) else no_copy) else return false
-  @index.record(print, id)
+  var leads = List<Placement>()
+  hint = @index.find(print, edit leads) else no_copy
+  @follow(leads)
+  id = @store.write(address, data, hint) else return false
+  @index.note_write(Placement { address, fingerprint: print, id }, hint)
   true
+}
+
+// Shares the blocks that were stored again before their run was recognized.
+fn Device.follow(edit self, leads: [Placement]) {
+  claim @size() == (old self).size()
+  claim every at in 0..@size() { @contents(at) == (old self).contents(at) }
+
+  for lead in leads {
+    invariant @size() == (old self).size()
+    invariant every at in 0..@size() { @contents(at) == (old self).contents(at) }
+
+    if @store.merge(lead.address, lead.id) { @index.record(lead.fingerprint, lead.id) }
+  }
 }
 
 fn Device.block_count(self, address: Int, bytes: Size) -> Size {

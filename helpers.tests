@@ -26,3 +26,10 @@ pub fn holds(device: Device, address: Int, numbers: [Int]) -> Bool {
 pub fn used(device: Device) -> (Int, Int) {
   (device.usage().logical_used, device.usage().physical_used)
 }
+
+pub fn run(first: Int, count: Int) -> List<Int> { List.filled_by(count, i => first + i) }
+
+// Writes numbered blocks one at a time, so that the device can't see what's coming.
+pub fn write_each(edit device: Device, address: Int, numbers: [Int]) {
+  for i, number in numbers { device.write(address + i, numbered(number)) }
+}

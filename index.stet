@@ -11,6 +11,7 @@ import ./fingerprint { Fingerprint }
 import ./hash_table { HashTable }
 import ./history { History }
 import ./mapping { CopyId }
+import ./misses { Misses, Placement }
 import ./page { typical_entries }
 import ./page_cache { PageCache }
 
@@ -19,6 +20,13 @@ const sample_rate = 32
 // A lookup tries every cached page, so more would slow down writes. A run needs two at a time.
 const max_cached_pages = 64
 
+// How many pages one write may search for the start of a run. A run that was written among other
+// writers' blocks can go on for many pages before its first sample.
+const max_look_back = 32
+
+// The history's open page, and the recent misses.
+const fixed_bytes = block_size + misses.bytes
+
 pub const min_bytes = 128 << 10
 
 pub type Index {
@@ -26,6 +34,7 @@ pub type Index {
   samples: HashTable,  // From a fingerprint to its slot in the history.
   pub readonly history: History,
   cache: PageCache,
+  misses: Misses,
 }
 
 // The fingerprint decides, so a block is a sample wherever and whenever it's written.
@@ -35,7 +44,7 @@ pub fn Index.new(bytes: Size) -> Index {
   require bytes >= min_bytes
 
   cache = PageCache(min(max_cached_pages, bytes / 4 / page_cache.entry_bytes))
-  table_bytes = (bytes - cache.bytes() - block_size) / 2
+  table_bytes = (bytes - cache.bytes() - fixed_bytes) / 2
 
   // The history is as long as the samples can cover.
   pages = table_bytes / entry_bytes * sample_rate / typical_entries
@@ -44,29 +53,37 @@ pub fn Index.new(bytes: Size) -> Index {
     samples: HashTable(table_bytes),
     history: History(pages),
     cache,
+    misses: Misses(),
   }
 }
 
-// The memory that it takes, with the history's open page.
+// The memory that it takes.
 pub fn Index.bytes(self) -> Int {
-  @recent.bytes() + @samples.bytes() + @cache.bytes() + block_size
+  @recent.bytes() + @samples.bytes() + @cache.bytes() + fixed_bytes
 }
 
-// Returns the copy that a block with this fingerprint last had. It may since have been freed or
-// reused.
-pub fn Index.find(edit self, fingerprint: Fingerprint) -> CopyId? {
+// Returns the copy that a block with this fingerprint last had, which may since have been freed or
+// reused. If pages are read on the way, `leads` gets the copies that they name for recent misses.
+pub fn Index.find(edit self, fingerprint: Fingerprint, edit leads: List<Placement>) -> CopyId? {
   // This comes first even if the sample is recent, since its neighbors may not be.
   if is_sample(fingerprint) and @samples.get(fingerprint) is some(slot) {
-    _ = @load(@history.number_in(slot))
+    number = @history.number_in(slot)
+    if @load(number, edit leads) { @look_back(number, edit leads) }
   }
 
   if @recent.get(fingerprint) is some(id) { return id }
   hit = try @cache.find(fingerprint)
   _ = @cache.touch(hit.number)
-  if @load(hit.number + 1) { @cache.find(fingerprint)?.id } else { hit.id }
+  if @load(hit.number + 1, edit leads) { @cache.find(fingerprint)?.id } else { hit.id }
 }
 
-// Notes that a block has been written. Duplicates are noted too, so that the latest pages have the
+// Notes a write, and the hint that `find` gave for it.
+pub fn Index.note_write(edit self, written: Placement, hint: CopyId) {
+  if written.id == hint { @misses.note_hit() } else { @misses.note_miss(written) }
+  @record(written.fingerprint, written.id)
+}
+
+// Notes which copy a block has. Duplicates are noted too, so that the latest pages have the
 // whole of a run that mixes old and new blocks, and so that what's in use doesn't age out.
 pub fn Index.record(edit self, fingerprint: Fingerprint, id: CopyId) {
   @recent.put(fingerprint, id)
@@ -75,8 +92,18 @@ pub fn Index.record(edit self, fingerprint: Fingerprint, id: CopyId) {
 }
 
 // Has the page in the cache, if the history has it. Returns whether it had to be read.
-fn Index.load(edit self, number: Int) -> Bool {
+fn Index.load(edit self, number: Int, edit leads: List<Placement>) -> Bool {
   if @cache.touch(number) { return false }
-  @cache.insert(number, @history.read(number) else return false)
+  loaded = @history.read(number) else return false
+  _ = @misses.take_found(loaded, edit leads)
+  @cache.insert(number, loaded)
   true
+}
+
+// Looks for the start of a run in the pages before the one that it was recognized in.
+fn Index.look_back(edit self, from: Int, edit leads: List<Placement>) {
+  for distance in 1..=max_look_back {
+    earlier = @history.read(from - distance) else return
+    if not @misses.take_found(earlier, edit leads) { return }
+  }
 }

@@ -2,6 +2,11 @@ import splitmix
 
 fn print_of(n: Int) -> Fingerprint { splitmix.mix(u64(n)) }
 
+fn find(edit index: Index, n: Int) -> CopyId? {
+  var leads = List<Placement>()
+  index.find(print_of(n), edit leads)
+}
+
 // Block n is in copy n.
 fn index_of_blocks(count: Int) -> Index {
   var made = Index(min_bytes)
@@ -20,7 +25,7 @@ test "a sample leads to the rest of a run that the recent table has forgotten" {
   expect run.all(n => index.recent.get(print_of(n)) is none)
 
   first_sample = run.first_where(n => is_sample(print_of(n))) else panic("the run is long")
-  for n in first_sample..5000 { expect index.find(print_of(n)) == u32(n) }
+  for n in first_sample..5000 { expect find(edit index, n) == u32(n) }
 
   // Each page was read once.
   expect index.history.reads <= 3000 / typical_entries + 3
@@ -28,7 +33,7 @@ test "a sample leads to the rest of a run that the recent table has forgotten" {
 
 test "new blocks cause no reads" {
   var index = index_of_blocks(30_000)
-  for n in 40_000..45_000 { expect index.find(print_of(n)) is none }
+  for n in 40_000..45_000 { expect find(edit index, n) is none }
   expect index.history.reads == 0
 }
 
@@ -36,7 +41,7 @@ test "once the ring has gone round, it still finds old runs, but not the oldest"
   var index = index_of_blocks(260_000)
   expect index.history.storage.writes > index.history.storage.size
   expect index.bytes() == Index(min_bytes).bytes()
-  for n in 1..2000 { expect index.find(print_of(n)) is none }
-  for n in 200_000..200_500 { _ = index.find(print_of(n)) }
-  for n in 200_500..202_000 { expect index.find(print_of(n)) == u32(n) }
+  for n in 1..2000 { expect find(edit index, n) is none }
+  for n in 200_000..200_500 { _ = find(edit index, n) }
+  for n in 200_500..202_000 { expect find(edit index, n) == u32(n) }
 }

@@ -42,3 +42,13 @@ pub fn Storage.holds(edit self, number: Int, data: [u8]) -> Bool {
   @comparisons += 1
   @block(number) == data
 }
+
+// Compares every byte of two stored blocks.
+pub fn Storage.are_equal(edit self, first: Int, second: Int) -> Bool {
+  require 0 <= first < @size, 0 <= second < @size
+  claim result == (@block(first) == @block(second))
+  claim @size == old @size and @bytes == old @bytes
+
+  @comparisons += 1
+  @block(first) == @block(second)
+}

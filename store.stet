@@ -65,6 +65,19 @@ pub fn Store.write(edit self, address: Int, data: [u8], hint: CopyId) -> CopyId?
   id
 }
 
+// Moves an address from a copy of its own to the hinted one, if that has the same bytes and its
+// count isn't full. Returns whether it did, and so freed a copy.
+pub fn Store.merge(edit self, address: Int, hint: CopyId) -> Bool {
+  require 0 <= address < @size()
+  claim @differs_only_at(old self, address) and @contents(address) == (old self).contents(address)
+
+  own = @mapping.copies[address]
+  if hint == own or not @mapping.is_sole_owner(address) { return false }
+  if not (@mapping.can_share(hint) and @storage.are_equal(own, hint)) { return false }
+  @mapping.point(address, hint)
+  true
+}
+
 // Whether every other address holds what it held before.
 pub spec fn Store.differs_only_at(self, before: Store, address: Int) -> Bool {
   @size() == before.size() and every other in 0..@size() {

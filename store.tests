@@ -33,8 +33,17 @@ test "a full count gets a new address a fresh copy, and leaves the old ones wher
   expect store.write(max_references, filled(1), 1) == 2
 }
 
+test "a merge frees a copy only if the bytes are the same" {
+  var store = Store(3, 3), other = filled(1)
+  other[block_size - 1] = 2
+  for address, data in [filled(1), other, filled(1)] { _ = store.write(address, data, no_copy) }
+  expect not store.merge(1, 1) and not store.merge(0, 1)
+  expect store.merge(2, 1)
+  expect store.mapping.copies == [1, 2, 1] and store.mapping.used() == 2
+}
+
 type Few = u8 where it < 5
-type Step = write(Few, Few, Few) | clear(Few)
+type Step = write(Few, Few, Few) | clear(Few) | merge(Few, Few)
 
 test "whatever is hinted, it holds what a plain list of blocks does" (steps: List<Step>) {
   var store = Store(5, 3), model = [u8(0); 5]
@@ -43,6 +52,7 @@ test "whatever is hinted, it holds what a plain list of blocks does" (steps: Lis
       :write(address, byte, hint) => {
         if store.write(address, filled(byte), hint) is not none { model[address] = byte }
       }
+      :merge(address, hint) => _ = store.merge(address, hint)
       :clear(address) => {
         store.clear(address)
         model[address] = 0

@@ -1,0 +1,49 @@
+// The latest writes that the index knew no copy for.
+//
+// An old run isn't recognized until its first sample comes by, and by then the blocks before that
+// have been stored again. They're looked for in each page that's read, so that they can be shared
+// after all.
+
+import ./fingerprint { Fingerprint }
+import ./mapping { CopyId, no_copy }
+import ./page { Page }
+
+// How many writes a miss is remembered for. That covers the start of a run many times over, to
+// allow for other writers' blocks in between.
+const window = 1024
+
+// An address, with a copy that a block with that fingerprint has had.
+pub data Placement { address: Int, fingerprint: Fingerprint, id: CopyId }
+
+pub const bytes = window * 24
+
+// A ring with an entry for each write. Those that weren't misses have no copy.
+pub type Misses { ring: List<Placement>, next: Int = 0 }
+
+pub fn Misses.new() -> Misses {
+  Misses { ring: List.filled(window, Placement { address: 0, fingerprint: 0, id: no_copy }) }
+}
+
+pub fn Misses.note_miss(edit self, placement: Placement) {
+  @ring[@next] = placement
+  @next = (@next + 1) % window
+}
+
+pub fn Misses.note_hit(edit self) {
+  @ring[@next].id = no_copy
+  @next = (@next + 1) % window
+}
+
+// Moves the misses for which the page names another copy to `leads`, each with that copy. Returns
+// whether there were any.
+pub simd fn Misses.take_found(edit self, found_in: Page, edit leads: List<Placement>) -> Bool {
+  before = leads.size
+  for edit miss in @ring {
+    if miss.id != no_copy and found_in.get(miss.fingerprint) is some(id) and id != miss.id {
+      leads.push(Placement { ..miss, id })
+      miss.id = no_copy
+    }
+  }
+
+  leads.size > before
+}

@@ -1,0 +1,71 @@
+// The smallest index remembers about 4,600 recent blocks, so these runs can only be found through
+// their samples.
+
+import dedup { Device, min_index_bytes }
+import ../helpers { holds, run, used, write_each }
+
+const old_blocks = 16_000
+
+// Block n + 1 is at address n.
+fn device_with_old_blocks() -> Device {
+  var device = Device(2 * old_blocks, 2 * old_blocks, min_index_bytes)
+  write_each(edit device, 0, run(1, old_blocks))
+  device
+}
+
+test "the whole of an old run is shared, wherever it starts" {
+  var device = device_with_old_blocks(), address = old_blocks
+  for start in reverse 0..20 {
+    write_each(edit device, address, run(1 + start * 401, 250))
+    address += 250
+    expect used(device) == (address, old_blocks)
+  }
+
+  expect holds(device, old_blocks, run(1 + 19 * 401, 250))
+}
+
+test "a run with some new blocks in it costs just those" {
+  var device = device_with_old_blocks()
+  changed = run(1000, 2000).map(n => if n % 10 == 0 { n + 1_000_000 } else { n })
+  write_each(edit device, old_blocks, changed)
+  expect used(device) == (old_blocks + 2000, old_blocks + 200)
+  expect holds(device, old_blocks, changed)
+}
+
+test "writers who take turns all have their runs shared" {
+  var device = device_with_old_blocks()
+  for i in 0..1000 {
+    for writer in 0..3 {
+      write_each(edit device, old_blocks + writer * 1000 + i, [1 + writer * 3000 + i])
+    }
+  }
+
+  expect used(device) == (old_blocks + 3000, old_blocks)
+  for writer in 0..3 {
+    expect holds(device, old_blocks + writer * 1000, run(1 + writer * 3000, 1000))
+  }
+}
+
+test "a run that was written among other writers' blocks is shared" {
+  var device = device_with_old_blocks()
+  write_each(edit device, old_blocks, run(0, 500).map(i => 100 + 16 * i))
+  expect used(device) == (old_blocks + 500, old_blocks)
+}
+
+test "a block that's overwritten before its run is recognized keeps its new bytes" {
+  var device = device_with_old_blocks()
+  for i in 0..200 {
+    write_each(edit device, old_blocks + i, [1000 + i])
+    write_each(edit device, old_blocks + i, [1_000_000 + i])
+  }
+
+  expect holds(device, old_blocks, run(1_000_000, 200)) and holds(device, 999, run(1000, 200))
+}
+
+test "an old run whose copies have been reused is stored again" {
+  var device = device_with_old_blocks()
+  write_each(edit device, 1000, run(1_000_000, 500))
+  write_each(edit device, old_blocks, run(1001, 1000))
+  expect used(device) == (old_blocks + 1000, old_blocks + 500)
+  expect holds(device, 1000, run(1_000_000, 500)) and holds(device, old_blocks, run(1001, 1000))
+}
