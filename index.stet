@@ -24,6 +24,10 @@ const max_cached_pages = 64
 // writers' blocks can go on for many pages before its first sample.
 const max_look_back = 32
 
+// How many pages in a row that search passes with nothing found, as when writers took turns in
+// bursts.
+const max_gap = 3
+
 // The history's open page, and the recent misses.
 const fixed_bytes = block_size + misses.bytes
 
@@ -102,8 +106,10 @@ fn Index.load(edit self, number: Int, edit leads: List<Placement>) -> Bool {
 
 // Looks for the start of a run in the pages before the one that it was recognized in.
 fn Index.look_back(edit self, from: Int, edit leads: List<Placement>) {
+  var gap = 0
   for distance in 1..=max_look_back {
     earlier = @history.read(from - distance) else return
-    if not @misses.take_found(earlier, edit leads) { return }
+    gap = if @misses.take_found(earlier, edit leads) { 0 } else { gap + 1 }
+    if gap > max_gap { return }
   }
 }

@@ -27,8 +27,8 @@ test "a sample leads to the rest of a run that the recent table has forgotten" {
   first_sample = run.first_where(n => is_sample(print_of(n))) else panic("the run is long")
   for n in first_sample..5000 { expect find(edit index, n) == u32(n) }
 
-  // Each page was read once.
-  expect index.history.reads <= 3000 / typical_entries + 3
+  // Each page was read once, along with the few before the run that its start was sought in.
+  expect index.history.reads <= 3000 / typical_entries + 3 + max_gap
 }
 
 test "new blocks cause no reads" {

@@ -52,6 +52,15 @@ test "a run that was written among other writers' blocks is shared" {
   expect used(device) == (old_blocks + 500, old_blocks)
 }
 
+test "a run that was written in short bursts, some with no sample, is shared" {
+  var device = device_with_old_blocks()
+  bursts = run(0, 16 * 10).map(i => 100 + i / 16 * 700 + i % 16)
+
+  // A burst with no sample is found from a later one that has, so the run ends with a long one.
+  write_each(edit device, old_blocks, bursts + run(7100, 200))
+  expect used(device) == (old_blocks + 360, old_blocks)
+}
+
 test "a block that's overwritten before its run is recognized keeps its new bytes" {
   var device = device_with_old_blocks()
   for i in 0..200 {
