@@ -1,5 +1,8 @@
 // Keeps track of which stored copy each address refers to, and of which copies are free.
 
+// Among other things, this proves that no reference count overflows or drops below zero.
+must not panic
+
 // The number of a stored copy. They start at 1.
 pub type CopyId = u32
 

@@ -3,6 +3,8 @@
 // The index merely hints at a copy that may hold the same bytes. Everything here is right for any
 // hint, so a fingerprint that collides or has gone stale can only cost space.
 
+must only panic explicitly
+
 import ./block { block_size, zeros }
 import ./mapping { Capacity, CopyId, Mapping, no_copy }
 import ./storage { Storage }
