@@ -86,6 +86,9 @@ pub fn Mapping.point(edit self, address: Int, id: CopyId) {
   claim @capacity() == (old self).capacity() and @used() <= (old self).used()
   claim is_changed_at(old @copies, @copies, address, id)
 
+  // Without this, discarding a large empty range would make the system supply its part of the map.
+  if @copies[address] == id { return }
+
   if id != no_copy {
     @references[id] += 1
     @mapped += 1
