@@ -135,6 +135,9 @@ pub fn Device.discard(edit self, address: Int, count: Int) fails Error {
 }
 
 pub fn Device.usage(self) -> Usage {
+  claim result.logical_used == @store.mapping.copies.count(id => id != no_copy)
+  claim result.physical_used == @store.mapping.references.count(count => count != 0)
+
   Usage {
     logical_blocks: @size(),
     logical_used: @store.mapping.mapped,
