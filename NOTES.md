@@ -16,5 +16,14 @@
 5. Blocks of zeros take no data space, and a copy that nobody refers to is free again. The use that's
    reported is the real use.
 6. The index never grows, and a write's work doesn't grow with what the device holds.
-7. When I write a long run of old blocks again, the whole run is shared, and not just the few blocks
-   that the index sampled.
+7. When I write an old run again, its samples lead to the whole run, and not just to themselves.
+   README.md says how far back and for how many writers.
+
+## Other rules that a user would notice
+- Writing the bytes that an address already holds never needs space, even if its count is full.
+- The blocks before an old run's first sample are stored before they're shared. So physical use can
+  fall during a write, and full storage may refuse an old run that it has a copy of.
+- A freed copy is forgotten: writing its bytes again stores them again.
+- Copies that were made because a count was full aren't merged when their counts fall.
+- The storage has at most 2^32 - 1 blocks. A size out of range, or one that the machine has no memory
+  for, stops the program when the device is made.
