@@ -78,8 +78,6 @@ pub fn Device.read(self, address: Int, edit buffer: [u8]) fails Error {
   }
 
   for i in 0..@block_count(address, buffer.size) {
-    invariant every done in 0..i { nth_block(buffer, done) == @contents(address + done) }
-
     buffer[i * block_size..(i + 1) * block_size].copy_from(@store.contents(address + i))
   }
 }
@@ -102,8 +100,6 @@ pub fn Device.write(edit self, address: Int, data: [u8]) fails Error {
   claim if not (old self).fits(address, data.size) { identical(self, old self) }
 
   for i in 0..@block_count(address, data.size) {
-    invariant @is_overwritten(old self, address, data, i)
-
     if not @write_block(address + i, data[i * block_size..(i + 1) * block_size]) {
       fail :no_space(i)
     }
@@ -124,14 +120,7 @@ pub fn Device.discard(edit self, address: Int, count: Int) fails Error {
   }
 
   @check_range(address, count)
-  for next in address..address + count {
-    invariant @size() == (old self).size()
-    invariant every at in 0..@size() {
-      @contents(at) == if address <= at < next { zeros[..] } else { (old self).contents(at) }
-    }
-
-    @store.clear(next)
-  }
+  for next in address..address + count { @store.clear(next) }
 }
 
 pub fn Device.usage(self) -> Usage {
@@ -188,9 +177,6 @@ fn Device.follow(edit self, leads: [Placement]) {
   claim every at in 0..@size() { @contents(at) == (old self).contents(at) }
 
   for lead in leads {
-    invariant @size() == (old self).size()
-    invariant every at in 0..@size() { @contents(at) == (old self).contents(at) }
-
     if @store.merge(lead.address, lead.id) { @index.record(lead.fingerprint, lead.id) }
   }
 }

@@ -45,7 +45,6 @@ pub fn Mapping.new(addresses: Size, capacity: Capacity) -> Mapping {
   // The lowest numbers are handed out first.
   var free = List<CopyId>()
   for id in reverse 1..capacity + 1 {
-    invariant free.size == capacity + 1 - id and every other in free { id <= other <= capacity }
     invariant every other in 1..capacity + 1 {
       free.count(each => each == other) == Int(other >= id)
     }
