@@ -1,0 +1,231 @@
+// The device as it was before it was tuned, written as plainly as it can be. It makes the same
+// choices as the real one, so the two have to agree on their use and work as well as their bytes.
+// It shares no code with the real one.
+
+import dedup { Error, Usage, Work }
+import random
+import splitmix
+
+const keys = make_keys()
+
+fn make_keys() -> List<u64> {
+  var rng = random.new(1)
+  List.filled_by(512, _ => rng.next())
+}
+
+fn fingerprint(data: [u8]) -> u64 {
+  var sum: u64 = 0
+  for i, key in keys {
+    masked = data.load_le64(i * 8) ^ key
+    sum +%= (masked & 0xffff_ffff) * (masked >> 32)
+  }
+
+  splitmix.mix(sum)
+}
+
+// A bucket has up to 16 entries, with the latest first.
+data Entry { tag: u64, value: Int }
+data Table { buckets: List<List<Entry>>, is_page: Bool }
+
+fn new_table(buckets: Int) -> Table { Table { buckets: List.filled(buckets, []), is_page: false } }
+fn new_page() -> Table { Table { buckets: List.filled(32, []), is_page: true } }
+fn tag_of(print: u64) -> u64 { print & 0x7fff_ffff }
+
+fn Table.bucket(self, print: u64) -> edit List<Entry> {
+  @buckets[Int(if @is_page { (print >> 32) % 32 } else { print.mul_high(u64(@buckets.size)) })]
+}
+
+fn Table.get(self, print: u64) -> Int? {
+  @bucket(print).first_where(entry => entry.tag == tag_of(print))?.value
+}
+
+fn Table.put(edit self, print: u64, value: Int) {
+  edit entries = @bucket(print)
+  entries.retain(entry => entry.tag != tag_of(print))
+  entries.insert(0, Entry { tag: tag_of(print), value })
+  entries.truncate(16)
+}
+
+data Placement { address: Int, print: u64, id: Int }
+
+pub type PlainDevice {
+  copies: List<Int>,
+  references: List<Int>,
+  stored: List<List<u8>>,
+  free: List<Int>,
+  recent: Table,
+  samples: Table,
+  pages: List<Table>,  // Every page there has been. The last is still open.
+  ring_size: Int,
+  cached: List<Int> = [],  // The page that was used longest ago is first.
+  cache_size: Int,
+  misses: List<Placement?>,  // A ring with an entry for each write, which is none for a hit.
+  noted: Int = 0,
+  pub readonly work: Work,
+}
+
+pub fn PlainDevice.new(logical_blocks: Int, physical_blocks: Int, index_bytes: Int) -> PlainDevice {
+  cache_size = min(64, index_bytes / 4 / 4112)
+  table_bytes = (index_bytes - cache_size * 4112 - 7 * 4096) / 2
+  PlainDevice {
+    copies: List.filled(logical_blocks, 0),
+    references: List.filled(physical_blocks + 1, 0),
+    stored: [List.filled(4096, u8(0))] + List.filled(physical_blocks, List<u8>()),
+    free: List.filled_by(physical_blocks, i => physical_blocks - i),
+    recent: new_table(table_bytes / 128),
+    samples: new_table(table_bytes / 128),
+    pages: [new_page()],
+    ring_size: table_bytes / 8 * 32 / 320,
+    cache_size,
+    misses: List.filled(1024, none),
+    work: Work { data_writes: 0, comparisons: 0, index_writes: 0, index_reads: 0 },
+  }
+}
+
+pub fn PlainDevice.usage(self) -> Usage {
+  Usage {
+    logical_blocks: @copies.size,
+    logical_used: @copies.count(id => id != 0),
+    physical_blocks: @references.size - 1,
+    physical_used: @references.size - 1 - @free.size,
+    index_bytes: 2 * @recent.buckets.size * 128 + @cache_size * 4112 + 7 * 4096,
+    index_blocks: @ring_size,
+  }
+}
+
+pub fn PlainDevice.read(self, address: Int, count: Int) -> List<u8> {
+  var data = List<u8>()
+  for id in @copies[address..address + count] { data.extend(@stored[id]) }
+  data
+}
+
+pub fn PlainDevice.discard(edit self, address: Int, count: Int) {
+  for next in address..address + count { @point(next, 0) }
+}
+
+pub fn PlainDevice.write(edit self, address: Int, data: [u8]) {
+  for i in 0..data.size / 4096 {
+    if not @write_block(address + i, data.chunk(i, 4096)) { fail Error.no_space(i) }
+  }
+}
+
+fn PlainDevice.write_block(edit self, address: Int, data: [u8]) -> Bool {
+  if data == @stored[0] {
+    @point(address, 0)
+    return true
+  }
+
+  print = fingerprint(data)
+  var leads = List<Placement>()
+  hint = @find(print, edit leads) else 0
+  for lead in leads {
+    own = @copies[lead.address]
+    if lead.id != own and @references[own] == 1 and @can_share(lead.id, copy @stored[own]) {
+      @point(lead.address, lead.id)
+      @record(lead.print, lead.id)
+    }
+  }
+
+  id = @place(address, data, hint) else return false
+  @misses[@noted % 1024] = if id == hint { none } else { Placement { address, print, id } }
+  @noted += 1
+  @record(print, id)
+  true
+}
+
+fn PlainDevice.place(edit self, address: Int, data: [u8], hint: Int) -> Int? {
+  if @can_share(hint, data) {
+    @point(address, hint)
+    return hint
+  }
+
+  own = @copies[address]
+  if @references[own] > 1 and @holds(own, data) { return own }
+  id = if @references[own] == 1 { own } else { try @free.pop() }
+  @point(address, id)
+  @stored[id] = copy data
+  @work.data_writes += 1
+  id
+}
+
+fn PlainDevice.can_share(edit self, id: Int, data: [u8]) -> Bool {
+  0 < @references[id] < 255 and @holds(id, data)
+}
+
+fn PlainDevice.holds(edit self, id: Int, data: [u8]) -> Bool {
+  @work.comparisons += 1
+  @stored[id] == data
+}
+
+fn PlainDevice.point(edit self, address: Int, id: Int) {
+  if id != 0 { @references[id] += 1 }
+  previous = replace(edit @copies[address], id)
+  if previous == 0 { return }
+  @references[previous] -= 1
+  if @references[previous] == 0 { @free.push(previous) }
+}
+
+fn PlainDevice.open_page(self) -> Int { @pages.size - 1 }
+
+fn PlainDevice.record(edit self, print: u64, id: Int) {
+  @recent.put(print, id)
+  if @pages[@open_page()].bucket(print).size == 16 and @pages[@open_page()].get(print) is none {
+    @pages.push(new_page())
+    @work.index_writes += 1
+  }
+
+  open = @open_page()
+  @pages[open].put(print, id)
+  if print % 32 == 0 { @samples.put(print, open % @ring_size) }
+}
+
+fn PlainDevice.find(edit self, print: u64, edit leads: List<Placement>) -> Int? {
+  if print % 32 == 0 and @samples.get(print) is some(slot) {
+    number = @open_page() - (@open_page() - slot).floor_mod(@ring_size)
+    if @load(number, edit leads) { @look_back(number, edit leads) }
+  }
+
+  if @recent.get(print) is some(id) { return id }
+  number = try @newest_cached(print)
+  _ = @load(number, edit leads)
+  _ = @load(number + 1, edit leads)
+  @pages[try @newest_cached(print)].get(print)
+}
+
+fn PlainDevice.newest_cached(self, print: u64) -> Int? {
+  @cached.filter(number => @pages[number].get(print) is not none).max()
+}
+
+fn PlainDevice.load(edit self, number: Int, edit leads: List<Placement>) -> Bool {
+  is_new = not @cached.has(number)
+  if is_new and @read_page(number, edit leads) is none { return false }
+  @cached.retain(other => other != number)
+  @cached.push(number)
+  if @cached.size > @cache_size { @cached.remove(0) }
+  is_new
+}
+
+fn PlainDevice.look_back(edit self, from: Int, edit leads: List<Placement>) {
+  var gap = 0
+  for distance in 1..=32 {
+    found = @read_page(from - distance, edit leads) else return
+    gap = if found { 0 } else { gap + 1 }
+    if gap > 3 { return }
+  }
+}
+
+// Returns whether the page gave any leads, or none if the ring doesn't have it.
+fn PlainDevice.read_page(edit self, number: Int, edit leads: List<Placement>) -> Bool? {
+  if not max(0, @open_page() - @ring_size) <= number < @open_page() { return none }
+  @work.index_reads += 1
+  before = leads.size
+  for at in 0..1024 {
+    miss = @misses[at] else continue
+    if @pages[number].get(miss.print) is some(id) and id != miss.id {
+      leads.push(Placement { ..miss, id })
+      @misses[at] = none
+    }
+  }
+
+  leads.size > before
+}
