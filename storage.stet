@@ -2,25 +2,28 @@
 
 import ./block { block_size, zeros }
 
-// The bytes are one zeroed allocation, so the system only supplies the parts that get written.
+// The bytes end at the last block that has been written, with room set aside for the rest. A list
+// that grows gets huge pages, which a list of zeros doesn't, and they're far quicker to supply.
 pub type Storage {
   bytes: List<u8>,
   pub readonly size: Size,
   pub readonly writes: Int = 0,
   pub readonly comparisons: Int = 0,
-} where bytes.size == size * block_size
+} where bytes.size % block_size == 0
 
 pub fn Storage.new(size: Size) -> Storage {
   claim result.size == size
   claim every number in 0..size { result.block(number) == zeros }
 
-  Storage { bytes: List.filled(size * block_size, u8(0)), size }
+  var bytes = List<u8>()
+  bytes.reserve_exact(size * block_size)
+  Storage { bytes, size }
 }
 
 pub fn Storage.block(self, number: Int) -> [u8] {
   require 0 <= number < @size
 
-  @bytes[number * block_size..(number + 1) * block_size]
+  if number * block_size < @bytes.size { @bytes.chunk(number, block_size) } else { zeros }
 }
 
 pub fn Storage.write(edit self, number: Int, data: [u8]) {
@@ -29,7 +32,13 @@ pub fn Storage.write(edit self, number: Int, data: [u8]) {
   claim @block(number) == data
   claim every other in 0..@size { other == number or @block(other) == (old self).block(other) }
 
-  @bytes[number * block_size..(number + 1) * block_size].copy_from(data)
+  if number * block_size < @bytes.size {
+    @bytes.chunk(number, block_size).copy_from(data)
+  } else {
+    @bytes.grow_to(number * block_size, 0)
+    @bytes.extend(data)
+  }
+
   @writes += 1
 }
 

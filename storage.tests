@@ -14,3 +14,9 @@ test "a comparison notices one wrong byte" {
   expect not storage.holds(0, data)
   expect storage.comparisons == 2
 }
+
+test "blocks can be written in any order" {
+  var storage = Storage(4)
+  for number in [2, 0, 3, 2] { storage.write(number, [u8(number + 1); block_size]) }
+  for number, byte in [u8(1), 0, 3, 4] { expect storage.block(number) == [byte; block_size] }
+}
