@@ -15,7 +15,7 @@ pub fn Bucket.new() -> Bucket { Bucket { tags: [0; ways], values: [0; ways] } }
 fn tag_of(fingerprint: Fingerprint) -> u32 { u32.wrap(fingerprint) | 0x8000_0000 }
 
 // Tests all the tags at once, with no branch for each.
-fn Bucket.way_of(self, fingerprint: Fingerprint) -> Int? {
+inline fn Bucket.way_of(self, fingerprint: Fingerprint) -> Int? {
   tag = tag_of(fingerprint)
   var matches: u32 = 0
   for way in 0..ways {
@@ -25,19 +25,30 @@ fn Bucket.way_of(self, fingerprint: Fingerprint) -> Int? {
   if matches == 0 { none } else { matches.trailing_zeros() }
 }
 
-pub fn Bucket.get(self, fingerprint: Fingerprint) -> u32? { @values[try @way_of(fingerprint)] }
+pub inline fn Bucket.get(self, fingerprint: Fingerprint) -> u32? {
+  @values[try @way_of(fingerprint)]
+}
 
 // Puts an entry first. It replaces the fingerprint's earlier entry, or else the last one.
-pub fn Bucket.put(edit self, fingerprint: Fingerprint, value: u32) {
+pub inline fn Bucket.put(edit self, fingerprint: Fingerprint, value: u32) {
   dropped = @way_of(fingerprint) else ways - 1
-  @tags.copy_items(0, 1, dropped)
-  @values.copy_items(0, 1, dropped)
-  @tags[0] = tag_of(fingerprint)
-  @values[0] = value
+  @tags = with_first(@tags, tag_of(fingerprint), u32(dropped))
+  @values = with_first(@values, value, u32(dropped))
+}
+
+// Moves the items before the dropped one along, with no branch or call.
+inline fn with_first(items: [u32; ways], first: u32, dropped: u32) -> [u32; ways] {
+  var moved = [first; ways]
+  for way in 1..ways { moved[way] = items[way - 1] }
+  for way in 0..ways {
+    moved[way] = if u32(way) <= dropped { moved[way] } else { items[way] }
+  }
+
+  moved
 }
 
 // Whether `put` would keep the entries of all other fingerprints.
-pub fn Bucket.has_room_for(self, fingerprint: Fingerprint) -> Bool {
+pub inline fn Bucket.has_room_for(self, fingerprint: Fingerprint) -> Bool {
   @tags[ways - 1] == 0 or @way_of(fingerprint) is not none
 }
 

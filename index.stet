@@ -5,6 +5,7 @@
 // When a sample comes by again, its page is read, and that has the blocks that were written around
 // it. Each page that's of use has the next one read, so the run is followed to its end.
 
+import hint
 import ./block { block_size }
 import ./bucket { entry_bytes }
 import ./fingerprint { Fingerprint }
@@ -16,9 +17,6 @@ import ./page { typical_entries }
 import ./page_cache { PageCache }
 
 const sample_rate = 32
-
-// A lookup tries every cached page, so more would slow down writes. A run needs two at a time.
-const max_cached_pages = 64
 
 // How many pages one write may search for the start of a run. A run that was written among other
 // writers' blocks can go on for many pages before its first sample.
@@ -47,7 +45,7 @@ fn is_sample(fingerprint: Fingerprint) -> Bool { fingerprint % sample_rate == 0 
 pub fn Index.new(bytes: Size) -> Index {
   require bytes >= min_bytes
 
-  cache = PageCache(min(max_cached_pages, bytes / 4 / page_cache.entry_bytes))
+  cache = PageCache(min(page_cache.max_pages, bytes / 4 / page_cache.entry_bytes))
   table_bytes = (bytes - cache.bytes() - fixed_bytes) / 2
 
   // The history is as long as the samples can cover.
@@ -68,7 +66,11 @@ pub fn Index.bytes(self) -> Int {
 
 // Returns the copy that a block with this fingerprint last had, which may since have been freed or
 // reused. If pages are read on the way, `leads` gets the copies that they name for recent misses.
-pub fn Index.find(edit self, fingerprint: Fingerprint, edit leads: List<Placement>) -> CopyId? {
+pub simd fn Index.find(
+  edit self,
+  fingerprint: Fingerprint,
+  edit leads: List<Placement>,
+) -> CopyId? {
   // This comes first even if the sample is recent, since its neighbors may not be.
   if is_sample(fingerprint) and @samples.get(fingerprint) is some(slot) {
     number = @history.number_in(slot)
@@ -89,15 +91,19 @@ pub fn Index.note_write(edit self, written: Placement, hint: CopyId) {
 
 // Notes which copy a block has. Duplicates are noted too, so that the latest pages have the
 // whole of a run that mixes old and new blocks, and so that what's in use doesn't age out.
-pub fn Index.record(edit self, fingerprint: Fingerprint, id: CopyId) {
+pub simd fn Index.record(edit self, fingerprint: Fingerprint, id: CopyId) {
   @recent.put(fingerprint, id)
   slot = @history.append(fingerprint, id)
   if is_sample(fingerprint) { @samples.put(fingerprint, slot) }
 }
 
 // Has the page in the cache, if the history has it. Returns whether it had to be read.
-fn Index.load(edit self, number: Int, edit leads: List<Placement>) -> Bool {
-  if @cache.touch(number) { return false }
+inline fn Index.load(edit self, number: Int, edit leads: List<Placement>) -> Bool {
+  not @cache.touch(number) and @read_into_cache(number, edit leads)
+}
+
+fn Index.read_into_cache(edit self, number: Int, edit leads: List<Placement>) -> Bool {
+  hint.no_inline()
   loaded = @history.read(number) else return false
   _ = @misses.take_found(loaded, edit leads)
   @cache.insert(number, loaded)

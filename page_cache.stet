@@ -5,51 +5,77 @@ import ./fingerprint { Fingerprint }
 import ./mapping { CopyId }
 import ./page { Page }
 
-type Entry { number: Int, last_used: Int, page: Page }
+// These are kept apart from the pages, so that a search of them reads little memory.
+type Entry { number: Int, last_used: Int }
 
 pub const entry_bytes = 16 + block_size
 
-pub type PageCache { entries: List<Entry>, capacity: Size, clock: Int = 0 }
+// A new block is looked up in every page, so more would slow down writes. A run needs two at a
+// time.
+pub const max_pages = 64
+
+// A page and its entry have the same place in their lists.
+pub type PageCache {
+  pages: List<Page>,
+  entries: List<Entry> = [],
+  newest_first: List<u8> = [],  // The places, by falling page number.
+  capacity: Size,
+  clock: Int = 0,
+}
 
 pub data Hit { number: Int, id: CopyId }
 
 pub fn PageCache.new(capacity: Size) -> PageCache {
-  require capacity > 0
+  require 0 < capacity <= max_pages
 
-  var entries = List<Entry>()
-  entries.reserve_exact(capacity)
-  PageCache { entries, capacity }
+  var pages = List<Page>()
+  pages.reserve_exact(capacity)
+  PageCache { pages, capacity }
 }
 
 pub fn PageCache.bytes(self) -> Int { @capacity * entry_bytes }
 
 // Marks a page as just used. Returns false if it isn't here.
-pub fn PageCache.touch(edit self, number: Int) -> Bool {
-  at = @entries.find_where(entry => entry.number == number) else return false
-  @clock += 1
-  @entries[at].last_used = @clock
-  true
+pub inline fn PageCache.touch(edit self, number: Int) -> Bool {
+  for place in @newest_first {
+    edit entry = @entries[place]
+    if entry.number == number {
+      @clock += 1
+      entry.last_used = @clock
+      return true
+    }
+  }
+
+  false
 }
 
 // Adds a page that isn't here. If there's no room, the one that was used longest ago goes.
 pub fn PageCache.insert(edit self, number: Int, page: Page) {
   @clock += 1
-  entry = Entry { number, last_used: @clock, page }
-  if @entries.size < @capacity {
+  entry = Entry { number, last_used: @clock }
+  var place = @entries.size
+  if place < @capacity {
     @entries.push(entry)
-  } else if @entries.find_min_by(each => each.last_used) is some(oldest) {
-    @entries[oldest] = entry
+    @pages.push(page)
+  } else {
+    place = @entries.find_min_by(each => each.last_used) else panic("a full cache has pages")
+    @entries[place] = entry
+    @pages[place] = page
+    @newest_first.retain(other => other != place)
   }
+
+  rank = @newest_first.partition_point(other => @entries[other].number > number)
+  @newest_first.insert(rank, u8(place))
 }
 
 // If several pages have the fingerprint, the newest is the likeliest to name a copy that's in use.
-pub simd fn PageCache.find(self, fingerprint: Fingerprint) -> Hit? {
-  var newest: Hit? = none
-  for entry in @entries {
-    id = entry.page.get(fingerprint) else continue
-    if newest is some(hit) and hit.number > entry.number { continue }
-    newest = Hit { number: entry.number, id }
+// A run is followed forward, so it's usually in one of the first pages that are tried.
+pub inline fn PageCache.find(self, fingerprint: Fingerprint) -> Hit? {
+  for place in @newest_first {
+    if @pages[place].get(fingerprint) is some(id) {
+      return Hit { number: @entries[place].number, id }
+    }
   }
 
-  newest
+  none
 }
