@@ -2,11 +2,11 @@
 
 pub const block_size = 4096
 
-pub fn is_zero(data: [u8]) -> Bool {
+pub inline fn is_zero(data: [u8]) -> Bool {
   require data.size == block_size
   claim result == every byte in data { byte == 0 }
 
-  data == zeros
+  data.load_le64(0) == 0 and data == zeros
 }
 
 pub const zeros = [u8(0); block_size]

@@ -3,11 +3,13 @@
 pub module
 
 import ./block { is_zero, zeros }
-import ./fingerprint
+import ./fingerprint { Fingerprint }
 import ./index { Index }
-import ./mapping { no_copy }
+import ./mapping { CopyId, no_copy }
 import ./misses { Placement }
+import ./scan { max_blocks }
 import ./store { Store }
+import ./successors { Successors }
 
 // The size of a block in bytes. Addresses and sizes count blocks unless their names say otherwise.
 pub const block_size = block.block_size
@@ -24,8 +26,12 @@ pub type IndexSize = Size where it >= min_index_bytes
 pub const min_index_bytes = index.min_bytes
 pub const default_index_bytes = 4 << 20
 
+// How many blocks are scanned together when their copies can't be guessed. It's few, so that
+// guessing starts soon after the index finds a run.
+const unguessed_blocks = 4
+
 // It's unique so that a slip can't copy the whole storage.
-pub unique type Device { store: Store, index: Index }
+pub unique type Device { store: Store, index: Index, successors: Successors }
 
 pub type Error =
   | out_of_range   // Some of the blocks aren't on the device. Nothing was changed.
@@ -64,7 +70,11 @@ pub fn Device.new(
   claim result.size() == logical_blocks
   claim every address in 0..logical_blocks { result.contents(address) == zeros }
 
-  Device { store: Store(logical_blocks, physical_blocks), index: Index(index_bytes) }
+  Device {
+    store: Store(logical_blocks, physical_blocks),
+    index: Index(index_bytes),
+    successors: Successors(physical_blocks),
+  }
 }
 
 // The number of logical blocks.
@@ -85,24 +95,35 @@ pub fn Device.read(self, address: Int, edit buffer: [u8]) fails Error {
 // Writes blocks in order, starting at the address. If the storage fills up, the failure says how
 // many were written, and the rest of the addresses hold what they held before.
 pub fn Device.write(edit self, address: Int, data: [u8]) fails Error {
-  claim (succeeds or fails :no_space(_)) == (old self).fits(address, data.size)
-  claim if succeeds {
+  tested claim (succeeds or fails :no_space(_)) == (old self).fits(address, data.size)
+  tested claim if succeeds {
     @is_overwritten(old self, address, data, data.size / block_size)
   }
 
-  claim if fails :no_space(written) {
+  tested claim if fails :no_space(written) {
     0 <= written < data.size / block_size
       and @is_overwritten(old self, address, data, written)
       and @usage().physical_used == @usage().physical_blocks
       and nth_block(data, written) != zeros
   }
 
-  claim if not (old self).fits(address, data.size) { identical(self, old self) }
+  tested claim if not (old self).fits(address, data.size) { identical(self, old self) }
 
-  for i in 0..@block_count(address, data.size) {
-    if not @write_block(address + i, data[i * block_size..(i + 1) * block_size]) {
-      fail :no_space(i)
+  count = @block_count(address, data.size)
+  var done = 0
+  while done < count {
+    if is_zero(data.chunk(done, block_size)) {
+      @store.clear(address + done)
+      done += 1
+      continue
     }
+
+    var guesses = [no_copy; max_blocks]
+    size = @plan_group(address + done, edit guesses[..scan.group_size(count - done)])
+    group = data[done * block_size..(done + size) * block_size]
+    written = @write_group(address + done, group, guesses[..size])
+    done += written
+    if written < size { fail :no_space(done) }
   }
 }
 
@@ -146,13 +167,47 @@ pub fn Device.work(self) -> Work {
   }
 }
 
+fn Device.copy_before(self, address: Int) -> CopyId {
+  if address > 0 { @store.mapping.copies[address - 1] } else { no_copy }
+}
+
+// Guesses the copies for the blocks from the address on, and returns how many to scan together.
+fn Device.plan_group(self, address: Int, edit guesses: [CopyId]) -> Size {
+  guessed = @successors.guess(@copy_before(address), @store.mapping, edit guesses)
+  if guessed > 0 { guessed } else { min(guesses.size, unguessed_blocks) }
+}
+
+// Writes a block for each guess, and returns how many there was room for.
+simd fn Device.write_group(edit self, address: Int, data: [u8], guesses: [CopyId]) -> Size {
+  var found = scan.scan(data, guesses, @store.storage)
+  for print in found.fingerprints[..guesses.size] { @index.prefetch(print) }
+  for i in 0..guesses.size {
+    block = data.chunk(i, block_size)
+    if not @write_block(address + i, block, found.fingerprints[i], found.equal_to[i]) { return i }
+
+    // This block's copy may have been written just now, since the others were compared with it.
+    id = @store.mapping.copies[address + i]
+    for edit other in found.equal_to {
+      other = if other == id { no_copy } else { other }
+    }
+  }
+
+  guesses.size
+}
+
 // Returns false, with the address as it was, if there's no room.
-fn Device.write_block(edit self, address: Int, data: [u8]) -> Bool {
+inline fn Device.write_block(
+  edit self,
+  address: Int,
+  data: [u8],
+  print: Fingerprint,
+  equal_to: CopyId,
+) -> Bool {
   require 0 <= address < @size(), data.size == block_size
-  claim @store.differs_only_at(old @store, address)
-  claim @contents(address) == if result { data } else { (old self).contents(address) }
-  claim result or (@usage().physical_used == @usage().physical_blocks and data != zeros)
-  claim if data == zeros {
+  tested claim @store.differs_only_at(old @store, address)
+  tested claim @contents(address) == if result { data } else { (old self).contents(address) }
+  tested claim result or (@usage().physical_used == @usage().physical_blocks and data != zeros)
+  tested claim if data == zeros {
     @store.mapping.copies[address] == no_copy
       and @usage().physical_used <= (old self).usage().physical_used
   }
@@ -162,12 +217,13 @@ fn Device.write_block(edit self, address: Int, data: [u8]) -> Bool {
     return true
   }
 
-  print = fingerprint.of(data)
   var leads = List<Placement>()
   hint = @index.find(print, edit leads) else no_copy
-  @follow(leads)
-  id = @store.write(address, data, hint) else return false
+  if not leads.is_empty() { @follow(leads) }
+  id = @store.write(address, data, hint, equal_to) else return false
   @index.note_write(Placement { address, fingerprint: print, id }, hint)
+  if id != hint { @successors.forget(id) }
+  @successors.note(@copy_before(address), id)
   true
 }
 

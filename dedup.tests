@@ -120,3 +120,16 @@ test "different blocks with the same fingerprint aren't shared" {
   device.read(0, edit buffer)
   expect buffer == concat([colliding(1), colliding(2)]) and used(device) == (2, 2)
 }
+
+test "a copy that a call overwrites isn't shared for the bytes that it had when the call began" {
+  var device = Device(9, 9)
+  device.write(5, blocks([1, 2, 3]))
+  device.write(0, blocks([1, 2, 3]))
+  device.discard(7, 1)
+  device.write(1, blocks([1]))
+  device.write(5, blocks([1, 2]))
+
+  // The copies after block 1's are guessed to be those of 2 and 3, and 3's is at address 2 alone.
+  device.write(2, blocks([9, 3]))
+  expect holds(device, 0, [1, 1, 9, 3, 0, 1, 2])
+}

@@ -23,10 +23,16 @@ pub simd fn of(data: [u8]) -> Fingerprint {
   require data.size == block_size
 
   var sum: u64 = 0
-  for i in 0..words {
-    masked = data.load_le64(i * 8) ^ keys[i]
-    sum +%= (masked & 0xffff_ffff) *% (masked >> 32)
-  }
-
-  splitmix.mix(sum)
+  for i in 0..words { sum +%= term(i, data.load_le64(i * 8)) }
+  from_sum(sum)
 }
+
+// What a block's word adds to the sum.
+pub inline fn term(position: Int, word: u64) -> u64 {
+  require 0 <= position < words
+
+  masked = word ^ keys[position]
+  (masked & 0xffff_ffff) *% (masked >> 32)
+}
+
+pub inline fn from_sum(sum: u64) -> Fingerprint { splitmix.mix(sum) }

@@ -15,9 +15,13 @@ pub fn HashTable.new(bytes: Int) -> HashTable {
 
 pub fn HashTable.bytes(self) -> Int { @buckets.size * bucket_bytes }
 
-fn HashTable.bucket(self, fingerprint: Fingerprint) -> edit Bucket {
-  @buckets[Int(fingerprint.mul_high(u64(@buckets.size)))]
+fn HashTable.place(self, fingerprint: Fingerprint) -> Int {
+  Int(fingerprint.mul_high(u64(@buckets.size)))
 }
+
+fn HashTable.bucket(self, fingerprint: Fingerprint) -> edit Bucket { @buckets[@place(fingerprint)] }
+
+pub fn HashTable.prefetch(self, fingerprint: Fingerprint) { @buckets.prefetch(@place(fingerprint)) }
 
 pub fn HashTable.get(self, fingerprint: Fingerprint) -> u32? {
   @bucket(fingerprint).get(fingerprint)

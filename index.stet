@@ -64,9 +64,15 @@ pub fn Index.bytes(self) -> Int {
   @recent.bytes() + @samples.bytes() + @cache.bytes() + fixed_bytes
 }
 
+// Starts to fetch the buckets that `find` will need.
+pub inline fn Index.prefetch(self, fingerprint: Fingerprint) {
+  @recent.prefetch(fingerprint)
+  if is_sample(fingerprint) { @samples.prefetch(fingerprint) }
+}
+
 // Returns the copy that a block with this fingerprint last had, which may since have been freed or
 // reused. If pages are read on the way, `leads` gets the copies that they name for recent misses.
-pub simd fn Index.find(
+pub inline fn Index.find(
   edit self,
   fingerprint: Fingerprint,
   edit leads: List<Placement>,
@@ -84,14 +90,14 @@ pub simd fn Index.find(
 }
 
 // Notes a write, and the hint that `find` gave for it.
-pub fn Index.note_write(edit self, written: Placement, hint: CopyId) {
+pub inline fn Index.note_write(edit self, written: Placement, hint: CopyId) {
   if written.id == hint { @misses.note_hit() } else { @misses.note_miss(written) }
   @record(written.fingerprint, written.id)
 }
 
 // Notes which copy a block has. Duplicates are noted too, so that the latest pages have the
 // whole of a run that mixes old and new blocks, and so that what's in use doesn't age out.
-pub simd fn Index.record(edit self, fingerprint: Fingerprint, id: CopyId) {
+pub inline fn Index.record(edit self, fingerprint: Fingerprint, id: CopyId) {
   @recent.put(fingerprint, id)
   slot = @history.append(fingerprint, id)
   if is_sample(fingerprint) { @samples.put(fingerprint, slot) }

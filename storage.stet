@@ -20,7 +20,7 @@ pub fn Storage.new(size: Size) -> Storage {
   Storage { bytes, size }
 }
 
-pub fn Storage.block(self, number: Int) -> [u8] {
+pub inline fn Storage.block(self, number: Int) -> [u8] {
   require 0 <= number < @size
 
   if number * block_size < @bytes.size { @bytes.chunk(number, block_size) } else { zeros }
@@ -42,14 +42,15 @@ pub fn Storage.write(edit self, number: Int, data: [u8]) {
   @writes += 1
 }
 
-// Compares every byte of a stored block with the data.
-pub fn Storage.holds(edit self, number: Int, data: [u8]) -> Bool {
+// Compares every byte of a stored block with the data, unless that's been done and they were equal.
+pub fn Storage.holds(edit self, number: Int, data: [u8], was_equal: Bool = false) -> Bool {
   require 0 <= number < @size
+  proved require if was_equal { @block(number) == data }
   claim result == (@block(number) == data)
   claim @size == old @size and @bytes == old @bytes
 
   @comparisons += 1
-  @block(number) == data
+  was_equal or @block(number) == data
 }
 
 // Compares every byte of two stored blocks.

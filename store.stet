@@ -42,9 +42,16 @@ pub fn Store.clear(edit self, address: Int) {
 
 // Makes an address hold the data, and returns the copy that has it. That's the hinted copy if its
 // bytes are the same and its count isn't full. Returns none, with nothing changed, if there's no
-// room for a copy that's needed.
-pub fn Store.write(edit self, address: Int, data: [u8], hint: CopyId) -> CopyId? {
+// room for a copy that's needed. `equal_to` is a copy that the data has already been compared with.
+pub inline fn Store.write(
+  edit self,
+  address: Int,
+  data: [u8],
+  hint: CopyId,
+  equal_to: CopyId = no_copy,
+) -> CopyId? {
   require 0 <= address < @size(), data.size == block_size
+  proved require @is_in(data, equal_to)
   claim @differs_only_at(old self, address)
   claim @contents(address) == if result is none { (old self).contents(address) } else { data }
   claim if result is none { @mapping.used() == @mapping.capacity() }
@@ -52,7 +59,7 @@ pub fn Store.write(edit self, address: Int, data: [u8], hint: CopyId) -> CopyId?
     result == hint
   }
 
-  if @mapping.can_share(hint) and @storage.holds(hint, data) {
+  if @mapping.can_share(hint) and @storage.holds(hint, data, hint == equal_to) {
     @mapping.point(address, hint)
     return hint
   }
@@ -60,7 +67,9 @@ pub fn Store.write(edit self, address: Int, data: [u8], hint: CopyId) -> CopyId?
   // Writing what an address already holds mustn't split it from a shared copy, even one whose count
   // is full or that the index has forgotten.
   current = @mapping.copies[address]
-  if @mapping.references[current] > 1 and @storage.holds(current, data) { return current }
+  if @mapping.references[current] > 1 and @storage.holds(current, data, current == equal_to) {
+    return current
+  }
 
   id = try @mapping.make_private(address)
   @storage.write(id, data)
@@ -78,6 +87,11 @@ pub fn Store.merge(edit self, address: Int, hint: CopyId) -> Bool {
   if not (@mapping.can_share(hint) and @storage.are_equal(own, hint)) { return false }
   @mapping.point(address, hint)
   true
+}
+
+// Whether the copy has these bytes. It's true of no_copy, which stands for nothing known.
+pub spec fn Store.is_in(self, data: [u8], id: CopyId) -> Bool {
+  id == no_copy or (id < @storage.size and @storage.block(id) == data)
 }
 
 // Whether every other address holds what it held before.

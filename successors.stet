@@ -1,0 +1,33 @@
+// Remembers which copy last came after each copy, at the next address. That guesses the copies of a
+// run before it's been hashed, so that they can be compared meanwhile. A guess only affects speed:
+// it's still the index that decides what's shared.
+
+import ./mapping { Capacity, CopyId, Mapping, no_copy }
+
+pub type Successors { next: List<CopyId> }
+
+pub fn Successors.new(capacity: Capacity) -> Successors {
+  Successors { next: List.filled(capacity + 1, no_copy) }
+}
+
+pub fn Successors.note(edit self, id: CopyId, next: CopyId) {
+  if id != no_copy { @next[id] = next }
+}
+
+// This is for a copy that has new bytes.
+pub fn Successors.forget(edit self, id: CopyId) { @next[id] = no_copy }
+
+// Guesses the copies that come after one, for as long as they could be shared. Returns how many it
+// guessed.
+pub fn Successors.guess(self, after: CopyId, mapping: Mapping, edit guesses: [CopyId]) -> Size {
+  claim result <= guesses.size
+
+  var id = after
+  for i in 0..guesses.size {
+    id = @next[id]
+    if not mapping.can_share(id) { return i }
+    guesses[i] = id
+  }
+
+  guesses.size
+}

@@ -1,0 +1,13 @@
+test "guesses follow the copies that came next, up to one that's free or has new bytes" {
+  var mapping = Mapping(4, 4), successors = Successors(4), guesses = [no_copy; 4]
+  for address in 0..4 { _ = mapping.make_private(address) }
+  for (id, next) in [(no_copy, u32(1)), (1, 4), (4, 2), (2, 3)] { successors.note(id, next) }
+  expect successors.guess(no_copy, mapping, edit guesses) == 0
+  expect successors.guess(1, mapping, edit guesses) == 3 and guesses == [4, 2, 3, no_copy]
+  expect successors.guess(1, mapping, edit guesses[..2]) == 2
+
+  mapping.point(2, no_copy)
+  expect successors.guess(1, mapping, edit guesses) == 2
+  successors.forget(4)
+  expect successors.guess(1, mapping, edit guesses) == 1
+}
