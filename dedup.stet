@@ -4,6 +4,7 @@ pub module
 
 import ./block { is_zero, zeros }
 import ./fingerprint { Fingerprint }
+import ./gather { gather }
 import ./index { Index }
 import ./mapping { CopyId, no_copy }
 import ./misses { Placement }
@@ -83,12 +84,17 @@ pub fn Device.size(self) -> Size { @store.size() }
 // Fills the buffer with the blocks that start at the address.
 pub fn Device.read(self, address: Int, edit buffer: [u8]) fails Error {
   claim succeeds == @fits(address, buffer.size)
-  claim if succeeds {
+  tested claim if succeeds {
     every i in 0..buffer.size / block_size { nth_block(buffer, i) == @contents(address + i) }
   }
 
-  for i in 0..@block_count(address, buffer.size) {
-    buffer[i * block_size..(i + 1) * block_size].copy_from(@store.contents(address + i))
+  count = @block_count(address, buffer.size)
+  var done = 0
+  while done < count {
+    end = done + scan.group_size(count - done)
+    ids = @store.mapping.copies[address + done..address + end]
+    gather(edit buffer[done * block_size..end * block_size], ids, @store.storage)
+    done = end
   }
 }
 
