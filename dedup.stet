@@ -8,7 +8,7 @@ import ./gather { gather }
 import ./index { Index }
 import ./mapping { CopyId, no_copy }
 import ./misses { Placement }
-import ./scan { max_blocks }
+import ./scan { Scan, max_blocks }
 import ./store { Store }
 import ./successors { Successors }
 
@@ -124,12 +124,11 @@ pub fn Device.write(edit self, address: Int, data: [u8]) fails Error {
       continue
     }
 
-    var guesses = [no_copy; max_blocks]
-    size = @plan_group(address + done, edit guesses[..scan.group_size(count - done)])
-    group = data[done * block_size..(done + size) * block_size]
-    written = @write_group(address + done, group, guesses[..size])
+    found = @scan_group(address + done, data[done * block_size..])
+    group = data[done * block_size..(done + found.blocks) * block_size]
+    written = @write_group(address + done, group, found)
     done += written
-    if written < size { fail :no_space(done) }
+    if written < found.blocks { fail :no_space(done) }
   }
 }
 
@@ -177,28 +176,34 @@ fn Device.copy_before(self, address: Int) -> CopyId {
   if address > 0 { @store.mapping.copies[address - 1] } else { no_copy }
 }
 
-// Guesses the copies for the blocks from the address on, and returns how many to scan together.
-fn Device.plan_group(self, address: Int, edit guesses: [CopyId]) -> Size {
-  guessed = @successors.guess(@copy_before(address), @store.mapping, edit guesses)
-  if guessed > 0 { guessed } else { min(guesses.size, unguessed_blocks) }
+// Scans the first few blocks of the data, which are to be written at the address.
+fn Device.scan_group(self, address: Int, data: [u8]) -> Scan {
+  size = scan.group_size(data.size / block_size)
+  var guesses = [no_copy; max_blocks]
+  guessed = @successors.guess(@copy_before(address), @store.mapping, edit guesses[..size])
+  if guessed == 0 {
+    return scan.hash_only(data[..min(size, unguessed_blocks) * block_size])
+  }
+
+  scan.hash_and_compare(data[..guessed * block_size], guesses[..guessed], @store.storage)
 }
 
-// Writes a block for each guess, and returns how many there was room for.
-simd fn Device.write_group(edit self, address: Int, data: [u8], guesses: [CopyId]) -> Size {
-  var found = scan.scan(data, guesses, @store.storage)
-  for print in found.fingerprints[..guesses.size] { @index.prefetch(print) }
-  for i in 0..guesses.size {
+// Writes the blocks that were scanned, and returns how many there was room for.
+simd fn Device.write_group(edit self, address: Int, data: [u8], found: Scan) -> Size {
+  for print in found.fingerprints[..found.blocks] { @index.prefetch(print) }
+  var equal_to = found.equal_to
+  for i in 0..found.blocks {
     block = data.chunk(i, block_size)
-    if not @write_block(address + i, block, found.fingerprints[i], found.equal_to[i]) { return i }
+    if not @write_block(address + i, block, found.fingerprints[i], equal_to[i]) { return i }
 
     // This block's copy may have been written just now, since the others were compared with it.
     id = @store.mapping.copies[address + i]
-    for edit other in found.equal_to {
+    for edit other in equal_to {
       other = if other == id { no_copy } else { other }
     }
   }
 
-  guesses.size
+  found.blocks
 }
 
 // Returns false, with the address as it was, if there's no room.

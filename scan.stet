@@ -9,7 +9,7 @@ import ./fingerprint { Fingerprint }
 import ./mapping { CopyId, no_copy }
 import ./storage { Storage }
 
-pub const max_blocks = 16
+pub const max_blocks = 8
 
 // How many words a vector has, and how many vectors are read from a block before the next has a
 // turn.
@@ -18,6 +18,7 @@ const turn_rows = 4
 const turns = block_size / 8 / lanes / turn_rows
 
 pub data Scan {
+  blocks: Int where 0 <= it <= max_blocks,
   fingerprints: [Fingerprint; max_blocks],
   equal_to: [CopyId; max_blocks],  // The block's guess if all their bytes are equal, or no_copy.
 }
@@ -30,7 +31,25 @@ pub fn group_size(blocks: Size) -> Size {
   if blocks <= max_blocks { blocks } else { min(max_blocks, blocks / 2) }
 }
 
-pub simd fn scan(data: [u8], guesses: [CopyId], storage: Storage) -> Scan {
+fn Scan.new(blocks: Size) -> Scan {
+  require blocks <= max_blocks
+
+  Scan { blocks, fingerprints: [0; max_blocks], equal_to: [no_copy; max_blocks] }
+}
+
+// This is for blocks that have no guess.
+pub fn hash_only(data: [u8]) -> Scan {
+  require data.size <= max_blocks * block_size
+
+  var found = Scan(data.size / block_size)
+  for i in 0..found.blocks {
+    found.fingerprints[i] = fingerprint.of(data.chunk(i, block_size))
+  }
+
+  found
+}
+
+pub simd fn hash_and_compare(data: [u8], guesses: [CopyId], storage: Storage) -> Scan {
   require guesses.size <= max_blocks, data.size == guesses.size * block_size
 
   var sums = [[u64(0); lanes]; max_blocks], differences = [[u64(0); lanes]; max_blocks]
@@ -40,6 +59,7 @@ pub simd fn scan(data: [u8], guesses: [CopyId], storage: Storage) -> Scan {
       stored = storage.block(guess)
       var sum = sums[i], difference = differences[i]
       for row in 0..turn_rows {
+        stored.prefetch(((turn + 1) * turn_rows + row) * lanes * 8)
         for lane in 0..lanes {
           at = (turn * turn_rows + row) * lanes + lane
           word = block.load_le64(at * 8)
@@ -53,7 +73,7 @@ pub simd fn scan(data: [u8], guesses: [CopyId], storage: Storage) -> Scan {
     }
   }
 
-  var found = Scan { fingerprints: [0; max_blocks], equal_to: [no_copy; max_blocks] }
+  var found = Scan(guesses.size)
   for i, guess in guesses {
     var sum: u64 = 0, difference: u64 = 0
     for lane in 0..lanes { sum +%= sums[i][lane] }
