@@ -4,14 +4,20 @@
 
 import ./mapping { Capacity, CopyId, Mapping, no_copy }
 
-pub type Successors { next: List<CopyId> }
+pub type Successors {
+  next: List<CopyId>,
+  // Guessing stops until it would have been right, as a wrong guess costs a read.
+  was_wrong: Bool = false,
+}
 
 pub fn Successors.new(capacity: Capacity) -> Successors {
   Successors { next: List.filled(capacity + 1, no_copy) }
 }
 
 pub fn Successors.note(edit self, id: CopyId, next: CopyId) {
-  if id != no_copy { @next[id] = next }
+  if id == no_copy { return }
+  guessed = replace(edit @next[id], next)
+  if guessed != no_copy { @was_wrong = guessed != next }
 }
 
 // This is for a copy that has new bytes.
@@ -22,6 +28,7 @@ pub fn Successors.forget(edit self, id: CopyId) { @next[id] = no_copy }
 pub fn Successors.guess(self, after: CopyId, mapping: Mapping, edit guesses: [CopyId]) -> Size {
   claim result <= guesses.size
 
+  if @was_wrong { return 0 }
   var id = after
   for i in 0..guesses.size {
     id = @next[id]

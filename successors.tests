@@ -11,3 +11,13 @@ test "guesses follow the copies that came next, up to one that's free or has new
   successors.forget(4)
   expect successors.guess(1, mapping, edit guesses) == 1
 }
+
+test "after a wrong guess there are none, until one would have been right" {
+  var mapping = Mapping(3, 3), successors = Successors(3), guesses = [no_copy; 1]
+  for address in 0..3 { _ = mapping.make_private(address) }
+  successors.note(1, 2)
+  successors.note(1, 3)
+  expect successors.guess(1, mapping, edit guesses) == 0
+  successors.note(1, 3)
+  expect successors.guess(1, mapping, edit guesses) == 1
+}
