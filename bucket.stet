@@ -14,14 +14,18 @@ pub fn Bucket.new() -> Bucket { Bucket { tags: [0; ways], values: [0; ways] } }
 // The top bit is set so that no tag is 0, which marks an empty way.
 fn tag_of(fingerprint: Fingerprint) -> u32 { u32.wrap(fingerprint) | 0x8000_0000 }
 
-// Tests all the tags at once, with no branch for each.
-inline fn Bucket.way_of(self, fingerprint: Fingerprint) -> Int? {
-  tag = tag_of(fingerprint)
+// Has a bit for each way with that tag. It tests them all at once, with no branch for each.
+inline fn Bucket.ways_with(self, tag: u32) -> u32 {
   var matches: u32 = 0
   for way in 0..ways {
     matches |= if @tags[way] == tag { u32(1) << way } else { 0 }
   }
 
+  matches
+}
+
+inline fn Bucket.way_of(self, fingerprint: Fingerprint) -> Int? {
+  matches = @ways_with(tag_of(fingerprint))
   if matches == 0 { none } else { matches.trailing_zeros() }
 }
 
@@ -38,8 +42,12 @@ pub inline fn Bucket.put(edit self, fingerprint: Fingerprint, value: u32) {
 
 // Moves the items before the dropped one along, with no branch or call.
 inline fn with_first(items: [u32; ways], first: u32, dropped: u32) -> [u32; ways] {
-  var moved = [first; ways]
-  for way in 1..ways { moved[way] = items[way - 1] }
+  var moved = items
+  for way in 0..ways { moved[way] = items[(way + ways - 1) % ways] }
+  for way in 0..ways {
+    moved[way] = if way == 0 { first } else { moved[way] }
+  }
+
   for way in 0..ways {
     moved[way] = if u32(way) <= dropped { moved[way] } else { items[way] }
   }
@@ -47,23 +55,37 @@ inline fn with_first(items: [u32; ways], first: u32, dropped: u32) -> [u32; ways
   moved
 }
 
-// Whether `put` would keep the entries of all other fingerprints.
-pub inline fn Bucket.has_room_for(self, fingerprint: Fingerprint) -> Bool {
-  @tags[ways - 1] == 0 or @way_of(fingerprint) is not none
+// Like `put`, but it keeps no order and forgets nothing. Returns false if there's no room.
+pub inline fn Bucket.add(edit self, fingerprint: Fingerprint, value: u32) -> Bool {
+  tag = tag_of(fingerprint)
+
+  // The empty ways come last, so a way that has the tag is found before them.
+  usable = @ways_with(tag) | @ways_with(0)
+  if usable == 0 { return false }
+  @tags[usable.trailing_zeros()] = tag
+  @values[usable.trailing_zeros()] = value
+  true
 }
 
-pub fn Bucket.encode(self, edit bytes: [u8]) {
-  require bytes.size == bucket_bytes
+// How many ways are in use.
+pub fn Bucket.size(self) -> Int { @tags.count(tag => tag != 0) }
 
-  for way in 0..ways { bytes.store_le32(way * 4, @tags[way]) }
-  for way in 0..ways { bytes.store_le32((ways + way) * 4, @values[way]) }
+// Appends the tags that are in use, and then their values.
+pub fn Bucket.pack(self, edit words: List<u32>) {
+  words.extend(@tags[..@size()])
+  words.extend(@values[..@size()])
 }
 
-pub fn Bucket.decode(bytes: [u8]) -> Bucket {
-  require bytes.size == bucket_bytes
+// Undoes `pack`. It reads past the bucket's own words, since a whole vector is quicker to load.
+pub inline fn Bucket.unpack(words: [u32], size: u8) -> Bucket {
+  require words.size >= Int(size) + ways
 
-  var decoded = Bucket()
-  for way in 0..ways { decoded.tags[way] = bytes.load_le32(way * 4) }
-  for way in 0..ways { decoded.values[way] = bytes.load_le32((ways + way) * 4) }
-  decoded
+  var unpacked = Bucket()
+  for way in 0..ways {
+    tag = words[way]
+    unpacked.tags[way] = if u32(way) < u32(size) { tag } else { 0 }
+  }
+
+  for way in 0..ways { unpacked.values[way] = words[Int(size) + way] }
+  unpacked
 }

@@ -10,3 +10,13 @@ test "a full bucket forgets the entry that was put in longest ago" {
   expect bucket.get(0) == 100 and bucket.get(1) is none and bucket.get(ways) == 200
   for n in 2..ways { expect bucket.get(u64(n)) == u32(n) }
 }
+
+test "adding replaces a fingerprint's entry, and refuses to push out another's" {
+  var bucket = Bucket()
+  for n in 0..ways {
+    expect bucket.add(u64(n), 0) and bucket.add(u64(n / 2), u32(n))
+  }
+
+  expect not bucket.add(ways, 1) and bucket.get(ways) is none
+  expect bucket.size() == ways and bucket.get(3) == 7
+}

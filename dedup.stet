@@ -159,7 +159,7 @@ pub fn Device.usage(self) -> Usage {
     physical_blocks: @store.mapping.capacity(),
     physical_used: @store.mapping.used(),
     index_bytes: @index.bytes(),
-    index_blocks: @index.history.storage.size,
+    index_blocks: @index.history.size,
   }
 }
 
@@ -167,7 +167,7 @@ pub fn Device.work(self) -> Work {
   Work {
     data_writes: @store.storage.writes,
     comparisons: @store.storage.comparisons,
-    index_writes: @index.history.storage.writes,
+    index_writes: @index.history.writes(),
     index_reads: @index.history.reads,
   }
 }

@@ -1,46 +1,58 @@
 // The fingerprints of the blocks that were written, in order, in a ring of pages on storage.
 
+import hint
 import ./fingerprint { Fingerprint }
 import ./mapping { CopyId }
-import ./page { Page }
-import ./storage { Storage }
+import ./page { PackedPage, Page }
 
 // Pages are numbered from 0 as they're opened. A page's slot is its place in the ring.
 pub type Slot = u32
 
+// The ring stands for a block of storage for each page, but only takes memory for the entries.
 pub type History {
-  pub readonly storage: Storage,
+  ring: List<PackedPage>,
+  pub readonly size: Size,
   pub readonly reads: Int = 0,
   open: Page,  // This one is still being filled, and isn't on the storage yet.
   open_number: Int = 0,
+  open_slot: Slot = 0,
 }
 
 pub fn History.new(pages: Size) -> History {
   require pages > 0
 
-  History { storage: Storage(pages), open: Page() }
+  var ring = List<PackedPage>()
+  ring.reserve_exact(pages)
+  History { ring, size: pages, open: Page() }
 }
 
-// Adds an entry, and returns the slot of its page.
-pub fn History.append(edit self, fingerprint: Fingerprint, id: CopyId) -> Slot {
-  if not @open.has_room_for(fingerprint) {
-    @storage.write(@open_number % @storage.size, @open.encode())
-    @open = Page()
-    @open_number += 1
-  }
+// How many pages have been written to the storage.
+pub fn History.writes(self) -> Int { @open_number }
 
-  @open.put(fingerprint, id)
-  u32(@open_number % @storage.size)
+// Adds an entry, and returns the slot of its page.
+pub inline fn History.append(edit self, fingerprint: Fingerprint, id: CopyId) -> Slot {
+  if not @open.add(fingerprint, id) { @open_next(fingerprint, id) }
+  @open_slot
+}
+
+// Writes the open page, and starts the next with an entry.
+fn History.open_next(edit self, fingerprint: Fingerprint, id: CopyId) {
+  hint.no_inline()
+  if @open_slot < @ring.size { @ring[@open_slot] = @open.pack() } else { @ring.push(@open.pack()) }
+  @open = Page()
+  _ = @open.add(fingerprint, id)
+  @open_number += 1
+  @open_slot = u32(@open_number % @size)
 }
 
 // The number of the latest page to have that slot.
 pub fn History.number_in(self, slot: Slot) -> Int {
-  @open_number - (@open_number - slot).floor_mod(@storage.size)
+  @open_number - (@open_number - slot).floor_mod(@size)
 }
 
 // Returns none unless the page has been written, and not yet overwritten.
 pub fn History.read(edit self, number: Int) -> Page? {
-  if not max(0, @open_number - @storage.size) <= number < @open_number { return none }
+  if not max(0, @open_number - @size) <= number < @open_number { return none }
   @reads += 1
-  Page.decode(@storage.block(number % @storage.size))
+  @ring[number % @size].unpack()
 }

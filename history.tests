@@ -24,7 +24,7 @@ test "the ring keeps only its latest pages" {
 
   expect List.filled_by(9, i => i).filter(number => history.read(number) is not none) == [4, 5, 6]
   expect [u32(0), 1, 2].map(slot => history.number_in(slot)) == [6, 7, 5]
-  expect history.storage.writes == 7 and history.reads == 3
+  expect history.writes() == 7 and history.reads == 3
 }
 
 test "a fingerprint that repeats takes one entry, with its latest copy" {

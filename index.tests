@@ -39,7 +39,7 @@ test "new blocks cause no reads" {
 
 test "once the ring has gone round, it still finds old runs, but not the oldest" {
   var index = index_of_blocks(260_000)
-  expect index.history.storage.writes > index.history.storage.size
+  expect index.history.writes() > index.history.size
   expect index.bytes() == Index(min_bytes).bytes()
   for n in 1..2000 { expect find(edit index, n) is none }
   for n in 200_000..200_500 { _ = find(edit index, n) }

@@ -2,7 +2,7 @@
 // A page fills one block of storage. It's laid out as a hash table, so it can be searched as it is.
 
 import ./block { block_size }
-import ./bucket { Bucket, bucket_bytes }
+import ./bucket { Bucket, bucket_bytes, ways }
 import ./fingerprint { Fingerprint }
 import ./mapping { CopyId }
 
@@ -13,38 +13,41 @@ pub const typical_entries = 320
 
 pub type Page { buckets: [Bucket; bucket_count] }
 
+// A page without its empty ways, which are over a third of it.
+pub type PackedPage { sizes: [u8; bucket_count], words: List<u32> }
+
 pub fn Page.new() -> Page { Page { buckets: [Bucket(); bucket_count] } }
 
 fn Page.bucket(self, fingerprint: Fingerprint) -> edit Bucket {
   @buckets[Int(fingerprint >> 32) % bucket_count]
 }
 
-pub fn Page.get(self, fingerprint: Fingerprint) -> CopyId? { @bucket(fingerprint).get(fingerprint) }
-
-pub fn Page.has_room_for(self, fingerprint: Fingerprint) -> Bool {
-  @bucket(fingerprint).has_room_for(fingerprint)
+pub inline fn Page.get(self, fingerprint: Fingerprint) -> CopyId? {
+  @bucket(fingerprint).get(fingerprint)
 }
 
-pub fn Page.put(edit self, fingerprint: Fingerprint, id: CopyId) {
-  @bucket(fingerprint).put(fingerprint, id)
+// Returns false, with nothing changed, if that would push out another fingerprint's entry.
+pub inline fn Page.add(edit self, fingerprint: Fingerprint, id: CopyId) -> Bool {
+  @bucket(fingerprint).add(fingerprint, id)
 }
 
-pub fn Page.encode(self) -> [u8; block_size] {
-  var bytes = [u8(0); block_size]
-  for i, each in @buckets {
-    each.encode(edit bytes[i * bucket_bytes..(i + 1) * bucket_bytes])
+pub fn Page.pack(self) -> PackedPage {
+  var packed = PackedPage { sizes: [0; bucket_count], words: [] }
+  for i, each in @buckets { packed.sizes[i] = u8(each.size()) }
+  packed.words.reserve_exact(2 * packed.sizes.sum(size => Int(size)) + ways)
+  for each in @buckets { each.pack(edit packed.words) }
+
+  // This lets the last bucket be loaded whole, like the others.
+  packed.words.grow_by(ways, 0)
+  packed
+}
+
+pub simd fn PackedPage.unpack(self) -> Page {
+  var unpacked = Page(), at = 0
+  for i, size in @sizes {
+    unpacked.buckets[i] = Bucket.unpack(@words[at..], size)
+    at += 2 * Int(size)
   }
 
-  bytes
-}
-
-pub fn Page.decode(bytes: [u8]) -> Page {
-  require bytes.size == block_size
-
-  var decoded = Page()
-  for i in 0..bucket_count {
-    decoded.buckets[i] = Bucket.decode(bytes[i * bucket_bytes..(i + 1) * bucket_bytes])
-  }
-
-  decoded
+  unpacked
 }

@@ -1,6 +1,6 @@
 fn page_with(fingerprint: Fingerprint, id: CopyId) -> Page {
   var made = Page()
-  made.put(fingerprint, id)
+  expect made.add(fingerprint, id)
   made
 }
 
