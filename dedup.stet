@@ -156,7 +156,7 @@ pub fn Device.usage(self) -> Usage {
   Usage {
     logical_blocks: @size(),
     logical_used: @store.mapping.mapped,
-    physical_blocks: @store.mapping.capacity(),
+    physical_blocks: @store.mapping.capacity,
     physical_used: @store.mapping.used(),
     index_bytes: @index.bytes(),
     index_blocks: @index.history.size,

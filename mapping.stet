@@ -17,11 +17,12 @@ pub type Capacity = Int where 0 <= it <= 0xffff_ffff
 
 pub type Mapping {
   pub readonly copies: List<CopyId>,  // By address.
-  pub readonly references: List<u8>,  // By copy, with an unused entry for no_copy.
-  pub readonly free: List<CopyId>,
+  pub readonly references: List<u8>,  // By copy, from no_copy to the highest that's been used.
+  pub readonly free: List<CopyId>,    // Those above the highest are free too.
+  pub readonly capacity: Capacity,
   pub readonly mapped: Int,
 }
-  claim @references.size >= 1 and @references[0] == 0
+  claim 1 <= @references.size <= @capacity + 1 and @references[0] == 0
   claim every id in @copies { id < @references.size }
   claim every id in @free { 1 <= id < @references.size }
 
@@ -38,32 +39,21 @@ pub type Mapping {
   claim @references.size - 1 - @free.size == @references.count(count => count != 0)
 
 pub fn Mapping.new(addresses: Size, capacity: Capacity) -> Mapping {
-  claim result.copies.size == addresses and result.capacity() == capacity
+  claim result.copies.size == addresses and result.capacity == capacity
   claim every id in result.copies { id == no_copy }
   claim result.used() == 0
 
-  // The lowest numbers are handed out first.
-  var free = List<CopyId>()
-  for id in reverse 1..capacity + 1 {
-    invariant every other in 1..capacity + 1 {
-      free.count(each => each == other) == Int(other >= id)
-    }
-
-    free.push(u32(id))
-  }
-
   Mapping {
     copies: List.filled(addresses, no_copy),
-    references: List.filled(capacity + 1, u8(0)),
-    free,
+    references: [0],
+    free: [],
+    capacity,
     mapped: 0,
   }
 }
 
-pub fn Mapping.capacity(self) -> Int { @references.size - 1 }
-
 // The number of copies that somebody refers to.
-pub fn Mapping.used(self) -> Int { @capacity() - @free.size }
+pub fn Mapping.used(self) -> Int { @references.size - 1 - @free.size }
 
 // Whether the number, which may be any, is that of a copy in use that has room for one more
 // address.
@@ -82,7 +72,7 @@ pub fn Mapping.is_sole_owner(self, address: Int) -> Bool {
 pub fn Mapping.point(edit self, address: Int, id: CopyId) {
   require 0 <= address < @copies.size
   require id == no_copy or @can_share(id)
-  claim @capacity() == (old self).capacity() and @used() <= (old self).used()
+  claim @capacity == (old self).capacity and @used() <= (old self).used()
   claim is_changed_at(old @copies, @copies, address, id)
 
   // Without this, discarding a large empty range would make the system supply its part of the map.
@@ -105,10 +95,11 @@ pub fn Mapping.point(edit self, address: Int, id: CopyId) {
 // Returns none if that takes a free copy and there isn't one.
 pub fn Mapping.make_private(edit self, address: Int) -> CopyId? {
   require 0 <= address < @copies.size
-  claim (result is none) == ((old @free).is_empty() and not (old self).is_sole_owner(address))
-  claim @capacity() == (old self).capacity()
+  claim (result is none)
+    == ((old self).used() == @capacity and not (old self).is_sole_owner(address))
+  claim @capacity == (old self).capacity
   claim if result is some(id) {
-    1 <= id <= @capacity()
+    1 <= id <= @capacity
       and is_changed_at(old @copies, @copies, address, id)
       and every other, theirs in @copies { other == address or theirs != id }
   } else {
@@ -116,6 +107,11 @@ pub fn Mapping.make_private(edit self, address: Int) -> CopyId? {
   }
 
   if @is_sole_owner(address) { return @copies[address] }
+  if @free.is_empty() and @references.size <= @capacity {
+    @free.push(u32(@references.size))
+    @references.push(0)
+  }
+
   id = try @free.pop()
   @references[id] = 1
 

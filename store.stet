@@ -12,7 +12,7 @@ import ./storage { Storage }
 // A copy's number is its block on the storage. The block for no_copy is never written, so it reads
 // as zeros and takes no memory.
 pub type Store { pub readonly mapping: Mapping, pub readonly storage: Storage }
-  claim @storage.size == @mapping.references.size
+  claim @storage.size == @mapping.capacity + 1
   claim @storage.block(no_copy) == zeros
 
 pub fn Store.new(addresses: Size, capacity: Capacity) -> Store {
@@ -54,7 +54,7 @@ pub inline fn Store.write(
   proved require @is_in(data, equal_to)
   claim @differs_only_at(old self, address)
   claim @contents(address) == if result is none { (old self).contents(address) } else { data }
-  claim if result is none { @mapping.used() == @mapping.capacity() }
+  claim if result is none { @mapping.used() == @mapping.capacity }
   claim if (old self).mapping.can_share(hint) and (old self).storage.block(hint) == data {
     result == hint
   }
