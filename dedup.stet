@@ -91,10 +91,11 @@ pub fn Device.read(self, address: Int, edit buffer: [u8]) fails Error {
   count = @block_count(address, buffer.size)
   var done = 0
   while done < count {
-    end = done + scan.group_size(count - done)
-    ids = @store.mapping.copies[address + done..address + end]
-    gather(edit buffer[done * block_size..end * block_size], ids, @store.storage)
-    done = end
+    size = scan.group_size(count - done)
+    var ids = [no_copy; max_blocks]
+    for i in 0..size { ids[i] = @store.mapping.copies.get(address + done + i) }
+    gather(edit buffer[done * block_size..(done + size) * block_size], ids[..size], @store.storage)
+    done += size
   }
 }
 
@@ -150,7 +151,7 @@ pub fn Device.discard(edit self, address: Int, count: Int) fails Error {
 }
 
 pub fn Device.usage(self) -> Usage {
-  claim result.logical_used == @store.mapping.copies.count(id => id != no_copy)
+  claim result.logical_used == @store.mapping.copies.items().count(id => id != no_copy)
   claim result.physical_used == @store.mapping.references.count(count => count != 0)
 
   Usage {
@@ -173,7 +174,7 @@ pub fn Device.work(self) -> Work {
 }
 
 fn Device.copy_before(self, address: Int) -> CopyId {
-  if address > 0 { @store.mapping.copies[address - 1] } else { no_copy }
+  if address > 0 { @store.mapping.copies.get(address - 1) } else { no_copy }
 }
 
 // Scans the first few blocks of the data, which are to be written at the address.
@@ -197,7 +198,7 @@ simd fn Device.write_group(edit self, address: Int, data: [u8], found: Scan) -> 
     if not @write_block(address + i, block, found.fingerprints[i], equal_to[i]) { return i }
 
     // This block's copy may have been written just now, since the others were compared with it.
-    id = @store.mapping.copies[address + i]
+    id = @store.mapping.copies.get(address + i)
     for edit other in equal_to {
       other = if other == id { no_copy } else { other }
     }
@@ -219,7 +220,7 @@ inline fn Device.write_block(
   tested claim @contents(address) == if result { data } else { (old self).contents(address) }
   tested claim result or (@usage().physical_used == @usage().physical_blocks and data != zeros)
   tested claim if data == zeros {
-    @store.mapping.copies[address] == no_copy
+    @store.mapping.copies.get(address) == no_copy
       and @usage().physical_used <= (old self).usage().physical_used
   }
 

@@ -3,6 +3,8 @@
 // Among other things, this proves that no reference count overflows or drops below zero.
 must not panic
 
+import ./sparse_list { SparseList }
+
 // The number of a stored copy. They start at 1.
 pub type CopyId = u32
 
@@ -16,18 +18,20 @@ pub const max_references = 255
 pub type Capacity = Int where 0 <= it <= 0xffff_ffff
 
 pub type Mapping {
-  pub readonly copies: List<CopyId>,  // By address.
+  pub readonly copies: SparseList,    // By address.
   pub readonly references: List<u8>,  // By copy, from no_copy to the highest that's been used.
   pub readonly free: List<CopyId>,    // Those above the highest are free too.
   pub readonly capacity: Capacity,
   pub readonly mapped: Int,
 }
   claim 1 <= @references.size <= @capacity + 1 and @references[0] == 0
-  claim every id in @copies { id < @references.size }
+  claim every id in @copies.items() { id < @references.size }
   claim every id in @free { 1 <= id < @references.size }
 
   // Each reference count is exact.
-  claim every id in 1..@references.size { @references[id] == @copies.count(each => each == id) }
+  claim every id in 1..@references.size {
+    @references[id] == @copies.items().count(each => each == id)
+  }
 
   // A copy is free exactly when nobody refers to it, and is never handed out twice.
   claim every id in 1..@references.size {
@@ -35,21 +39,15 @@ pub type Mapping {
   }
 
   // The totals that are reported are the real ones.
-  claim @mapped == @copies.count(id => id != no_copy)
+  claim @mapped == @copies.items().count(id => id != no_copy)
   claim @references.size - 1 - @free.size == @references.count(count => count != 0)
 
 pub fn Mapping.new(addresses: Size, capacity: Capacity) -> Mapping {
   claim result.copies.size == addresses and result.capacity == capacity
-  claim every id in result.copies { id == no_copy }
+  claim every id in result.copies.items() { id == no_copy }
   claim result.used() == 0
 
-  Mapping {
-    copies: List.filled(addresses, no_copy),
-    references: [0],
-    free: [],
-    capacity,
-    mapped: 0,
-  }
+  Mapping { copies: SparseList(addresses), references: [0], free: [], capacity, mapped: 0 }
 }
 
 // The number of copies that somebody refers to.
@@ -65,25 +63,22 @@ pub fn Mapping.can_share(self, id: CopyId) -> Bool {
 pub fn Mapping.is_sole_owner(self, address: Int) -> Bool {
   require 0 <= address < @copies.size
 
-  @references[@copies[address]] == 1
+  @references[@copies.get(address)] == 1
 }
 
 // Makes the address refer to a copy that's in use, or to none.
-pub fn Mapping.point(edit self, address: Int, id: CopyId) {
+pub inline fn Mapping.point(edit self, address: Int, id: CopyId) {
   require 0 <= address < @copies.size
   require id == no_copy or @can_share(id)
   claim @capacity == (old self).capacity and @used() <= (old self).used()
-  claim is_changed_at(old @copies, @copies, address, id)
-
-  // Without this, discarding a large empty range would make the system supply its part of the map.
-  if @copies[address] == id { return }
+  claim is_changed_at((old @copies).items(), @copies.items(), address, id)
 
   if id != no_copy {
     @references[id] += 1
     @mapped += 1
   }
 
-  previous = replace(edit @copies[address], id)
+  previous = @copies.replace(address, id)
   if previous != no_copy {
     @references[previous] -= 1
     @mapped -= 1
@@ -100,13 +95,13 @@ pub fn Mapping.make_private(edit self, address: Int) -> CopyId? {
   claim @capacity == (old self).capacity
   claim if result is some(id) {
     1 <= id <= @capacity
-      and is_changed_at(old @copies, @copies, address, id)
-      and every other, theirs in @copies { other == address or theirs != id }
+      and is_changed_at((old @copies).items(), @copies.items(), address, id)
+      and every other, theirs in @copies.items() { other == address or theirs != id }
   } else {
     identical(self, old self)
   }
 
-  if @is_sole_owner(address) { return @copies[address] }
+  if @is_sole_owner(address) { return @copies.get(address) }
   if @free.is_empty() and @references.size <= @capacity {
     @free.push(u32(@references.size))
     @references.push(0)
@@ -116,7 +111,7 @@ pub fn Mapping.make_private(edit self, address: Int) -> CopyId? {
   @references[id] = 1
 
   // The previous copy was shared, so it stays in use.
-  previous = replace(edit @copies[address], id)
+  previous = @copies.replace(address, id)
   if previous == no_copy { @mapped += 1 } else { @references[previous] -= 1 }
   id
 }

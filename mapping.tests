@@ -17,7 +17,7 @@ test "only a copy that isn't shared is offered for overwriting" {
   expect mapping.make_private(0) == 1
   mapping.point(1, 1)
   expect mapping.make_private(0) == 2
-  expect mapping.copies == [2, 1] and mapping.references == [0, 1, 1]
+  expect [0, 1].map(at => mapping.copies.get(at)) == [2, 1] and mapping.references == [0, 1, 1]
 }
 
 test "a copy with 255 references can't take another" {

@@ -28,14 +28,14 @@ pub fn Store.size(self) -> Size { @mapping.copies.size }
 pub fn Store.contents(self, address: Int) -> [u8] {
   require 0 <= address < @size()
 
-  @storage.block(@mapping.copies[address])
+  @storage.block(@mapping.copies.get(address))
 }
 
 // Makes an address hold zeros.
 pub fn Store.clear(edit self, address: Int) {
   require 0 <= address < @size()
   claim @differs_only_at(old self, address) and @contents(address) == zeros
-  claim @mapping.copies[address] == no_copy and @mapping.used() <= (old self).mapping.used()
+  claim @mapping.copies.get(address) == no_copy and @mapping.used() <= (old self).mapping.used()
 
   @mapping.point(address, no_copy)
 }
@@ -66,7 +66,7 @@ pub inline fn Store.write(
 
   // Writing what an address already holds mustn't split it from a shared copy, even one whose count
   // is full or that the index has forgotten.
-  current = @mapping.copies[address]
+  current = @mapping.copies.get(address)
   if @mapping.references[current] > 1 and @storage.holds(current, data, current == equal_to) {
     return current
   }
@@ -82,7 +82,7 @@ pub fn Store.merge(edit self, address: Int, hint: CopyId) -> Bool {
   require 0 <= address < @size()
   claim @differs_only_at(old self, address) and @contents(address) == (old self).contents(address)
 
-  own = @mapping.copies[address]
+  own = @mapping.copies.get(address)
   if hint == own or not @mapping.is_sole_owner(address) { return false }
   if not (@mapping.can_share(hint) and @storage.are_equal(own, hint)) { return false }
   @mapping.point(address, hint)

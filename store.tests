@@ -39,7 +39,8 @@ test "a merge frees a copy only if the bytes are the same" {
   for address, data in [filled(1), other, filled(1)] { _ = store.write(address, data, no_copy) }
   expect not store.merge(1, 1) and not store.merge(0, 1)
   expect store.merge(2, 1)
-  expect store.mapping.copies == [1, 2, 1] and store.mapping.used() == 2
+  expect [0, 1, 2].map(at => store.mapping.copies.get(at)) == [1, 2, 1]
+    and store.mapping.used() == 2
 }
 
 type Few = u8 where it < 5

@@ -1,0 +1,43 @@
+// A long list of numbers that only takes memory for the stretches that aren't all zero. So a device
+// that's always written at new addresses gets back the map of those that it has discarded.
+
+must only panic explicitly
+
+import hint
+
+const chunk_size = 1024
+
+type Chunk { items: [u32; chunk_size], used: Int }
+
+pub type SparseList { chunks: List<Box<Chunk>?>, pub readonly size: Size }
+  where chunks.size == size.ceil_div(chunk_size)
+
+pub fn SparseList.new(size: Size) -> SparseList {
+  SparseList { chunks: List.filled(size.ceil_div(chunk_size), none), size }
+}
+
+pub inline fn SparseList.get(self, at: Int) -> u32 {
+  require 0 <= at < @size
+
+  if @chunks[at / chunk_size] is some(chunk) { chunk.items[at % chunk_size] } else { 0 }
+}
+
+// Returns the item that was there.
+pub inline fn SparseList.replace(edit self, at: Int, item: u32) -> u32 {
+  require 0 <= at < @size
+
+  edit place = @chunks[at / chunk_size]
+  if place is none and item != 0 { place = new_chunk() }
+  edit chunk = place else return 0
+  previous = replace(edit chunk.items[at % chunk_size], item)
+  chunk.used += Int(item != 0) - Int(previous != 0)
+  if chunk.used == 0 { place = none }
+  previous
+}
+
+fn new_chunk() -> Box<Chunk> {
+  hint.no_inline()
+  Box.of(Chunk { items: [0; chunk_size], used: 0 })
+}
+
+pub spec fn SparseList.items(self) -> [u32] { range_list(0, @size).map(at => @get(at)) }

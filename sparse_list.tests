@@ -1,0 +1,16 @@
+type Place = Int where 0 <= it < 5
+type Small = u32 where it < 3
+
+test "it holds what a plain list does, and only has chunks for that" (steps: List<(Place, Small)>) {
+  size = 2 * chunk_size + 1
+  places = [0, 1, chunk_size - 1, chunk_size, size - 1]
+  var sparse = SparseList(size), plain = List.filled(size, u32(0))
+  for (place, item) in steps {
+    expect sparse.replace(places[place], item) == plain[places[place]]
+    plain[places[place]] = item
+    for at in places { expect sparse.get(at) == plain[at] }
+    for number, chunk in sparse.chunks {
+      expect (chunk is none) == places.all(at => at / chunk_size != number or plain[at] == 0)
+    }
+  }
+}
