@@ -147,7 +147,11 @@ pub fn Device.discard(edit self, address: Int, count: Int) fails Error {
   }
 
   @check_range(address, count)
-  for next in address..address + count { @store.clear(next) }
+  var next = address
+  while next < address + count {
+    @store.clear(next)
+    next = max(next + 1, @store.mapping.copies.skip_zeros(next))
+  }
 }
 
 pub fn Device.usage(self) -> Usage {

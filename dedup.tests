@@ -133,3 +133,11 @@ test "a copy that a call overwrites isn't shared for the bytes that it had when 
   device.write(2, blocks([9, 3]))
   expect holds(device, 0, [1, 1, 9, 3, 0, 1, 2])
 }
+
+test "a long discard finds every block among empty stretches, and stops at its end" {
+  var device = Device(10_000, 9)
+  addresses = [0, 1, 1023, 1024, 4095, 7168, 9998, 9999]
+  for address in addresses { device.write(address, blocks([address + 1])) }
+  device.discard(1, 9998)
+  expect used(device) == (2, 2) and holds(device, 0, [1, 0]) and holds(device, 9998, [0, 10_000])
+}

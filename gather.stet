@@ -12,6 +12,7 @@ const turn_bytes = 256
 pub simd fn gather(edit buffer: [u8], ids: [CopyId], storage: Storage) {
   require buffer.size == ids.size * block_size
 
+  if ids.size == 1 { return buffer.copy_from(storage.block(ids[0])) }
   for turn in 0..block_size / turn_bytes {
     for i, id in ids {
       from = storage.block(id).chunk(turn, turn_bytes)

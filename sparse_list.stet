@@ -22,6 +22,13 @@ pub inline fn SparseList.get(self, at: Int) -> u32 {
   if @chunks[at / chunk_size] is some(chunk) { chunk.items[at % chunk_size] } else { 0 }
 }
 
+// Passes over the rest of a chunk, if it's all zeros. Otherwise it returns the same position.
+pub inline fn SparseList.skip_zeros(self, at: Int) -> Int {
+  require 0 <= at < @size
+
+  if @chunks[at / chunk_size] is none { min(@size, (at / chunk_size + 1) * chunk_size) } else { at }
+}
+
 // Returns the item that was there.
 pub inline fn SparseList.replace(edit self, at: Int, item: u32) -> u32 {
   require 0 <= at < @size

@@ -8,7 +8,11 @@ test "it holds what a plain list does, and only has chunks for that" (steps: Lis
   for (place, item) in steps {
     expect sparse.replace(places[place], item) == plain[places[place]]
     plain[places[place]] = item
-    for at in places { expect sparse.get(at) == plain[at] }
+    for at in places {
+      expect sparse.get(at) == plain[at]
+      expect plain[at..sparse.skip_zeros(at)].all(skipped => skipped == 0)
+    }
+
     for number, chunk in sparse.chunks {
       expect (chunk is none) == places.all(at => at / chunk_size != number or plain[at] == 0)
     }
