@@ -2,6 +2,7 @@
 
 pub module
 
+import arrays
 import ./block { is_zero, zeros }
 import ./fingerprint { Fingerprint }
 import ./gather { gather }
@@ -84,7 +85,7 @@ pub fn Device.size(self) -> Size { @store.size() }
 // Fills the buffer with the blocks that start at the address.
 pub fn Device.read(self, address: Int, edit buffer: [u8]) fails Error {
   claim succeeds == @fits(address, buffer.size)
-  tested claim if succeeds {
+  claim if succeeds {
     every i in 0..buffer.size / block_size { nth_block(buffer, i) == @contents(address + i) }
   }
 
@@ -102,23 +103,25 @@ pub fn Device.read(self, address: Int, edit buffer: [u8]) fails Error {
 // Writes blocks in order, starting at the address. If the storage fills up, the failure says how
 // many were written, and the rest of the addresses hold what they held before.
 pub fn Device.write(edit self, address: Int, data: [u8]) fails Error {
-  tested claim (succeeds or fails :no_space(_)) == (old self).fits(address, data.size)
-  tested claim if succeeds {
+  claim (succeeds or fails :no_space(_)) == (old self).fits(address, data.size)
+  claim if succeeds {
     @is_overwritten(old self, address, data, data.size / block_size)
   }
 
-  tested claim if fails :no_space(written) {
+  claim if fails :no_space(written) {
     0 <= written < data.size / block_size
       and @is_overwritten(old self, address, data, written)
       and @usage().physical_used == @usage().physical_blocks
       and nth_block(data, written) != zeros
   }
 
-  tested claim if not (old self).fits(address, data.size) { identical(self, old self) }
+  claim if not (old self).fits(address, data.size) { identical(self, old self) }
 
   count = @block_count(address, data.size)
   var done = 0
   while done < count {
+    invariant 0 <= done <= count and @is_overwritten(old self, address, data, done)
+
     if is_zero(data.chunk(done, block_size)) {
       @store.clear(address + done)
       done += 1
@@ -149,6 +152,16 @@ pub fn Device.discard(edit self, address: Int, count: Int) fails Error {
   @check_range(address, count)
   var next = address
   while next < address + count {
+    invariant address <= next and @size() == (old self).size()
+    invariant every at in 0..@size() {
+      @contents(at)
+        == if address <= at < min(next, address + count) {
+          zeros[..]
+        } else {
+          (old self).contents(at)
+        }
+    }
+
     @store.clear(next)
     next = max(next + 1, @store.mapping.copies.skip_zeros(next))
   }
@@ -183,6 +196,10 @@ fn Device.copy_before(self, address: Int) -> CopyId {
 
 // Scans the first few blocks of the data, which are to be written at the address.
 fn Device.scan_group(self, address: Int, data: [u8]) -> Scan {
+  require data.size >= block_size
+  claim 0 < result.blocks <= data.size / block_size
+  claim every i in 0..result.blocks { @store.is_in(nth_block(data, i), result.equal_to[i]) }
+
   size = scan.group_size(data.size / block_size)
   var guesses = [no_copy; max_blocks]
   guessed = @successors.guess(@copy_before(address), @store.mapping, edit guesses[..size])
@@ -195,20 +212,46 @@ fn Device.scan_group(self, address: Int, data: [u8]) -> Scan {
 
 // Writes the blocks that were scanned, and returns how many there was room for.
 simd fn Device.write_group(edit self, address: Int, data: [u8], found: Scan) -> Size {
+  require 0 <= address, address + found.blocks <= @size(), data.size == found.blocks * block_size
+  proved require every i in 0..found.blocks { @store.is_in(nth_block(data, i), found.equal_to[i]) }
+  claim result <= found.blocks and @is_overwritten(old self, address, data, result)
+  claim if result < found.blocks {
+    @usage().physical_used == @usage().physical_blocks and nth_block(data, result) != zeros
+  }
+
   for print in found.fingerprints[..found.blocks] { @index.prefetch(print) }
   var equal_to = found.equal_to
   for i in 0..found.blocks {
+    invariant @is_overwritten(old self, address, data, i)
+    invariant every later in i..found.blocks {
+      @store.is_in(nth_block(data, later), equal_to[later])
+    }
+
+    spec before = @store
     block = data.chunk(i, block_size)
     if not @write_block(address + i, block, found.fingerprints[i], equal_to[i]) { return i }
 
     // This block's copy may have been written just now, since the others were compared with it.
     id = @store.mapping.copies.get(address + i)
-    for edit other in equal_to {
-      other = if other == id { no_copy } else { other }
+    prove @store.storage.differs_only_at(before.storage, id)
+    prove every later in i + 1..found.blocks {
+      equal_to[later] == id or @store.is_in(nth_block(data, later), equal_to[later])
+    } by {
+      prove before.is_in(nth_block(data, later), equal_to[later])
     }
+
+    equal_to = without(equal_to, id)
   }
 
   found.blocks
+}
+
+inline fn without(ids: [CopyId; max_blocks], id: CopyId) -> [CopyId; max_blocks] {
+  claim every i in 0..max_blocks {
+    result[i] == if ids[i] == id { no_copy } else { ids[i] }
+  }
+
+  arrays.map(ids, other => if other == id { no_copy } else { other })
 }
 
 // Returns false, with the address as it was, if there's no room.
@@ -220,10 +263,12 @@ inline fn Device.write_block(
   equal_to: CopyId,
 ) -> Bool {
   require 0 <= address < @size(), data.size == block_size
-  tested claim @store.differs_only_at(old @store, address)
-  tested claim @contents(address) == if result { data } else { (old self).contents(address) }
-  tested claim result or (@usage().physical_used == @usage().physical_blocks and data != zeros)
-  tested claim if data == zeros {
+  proved require @store.is_in(data, equal_to)
+  claim @store.differs_only_at(old @store, address)
+  claim @store.storage.differs_only_at(old @store.storage, @store.mapping.copies.get(address))
+  claim @contents(address) == if result { data } else { (old self).contents(address) }
+  claim result or (@usage().physical_used == @usage().physical_blocks and data != zeros)
+  claim if data == zeros {
     @store.mapping.copies.get(address) == no_copy
       and @usage().physical_used <= (old self).usage().physical_used
   }
@@ -245,7 +290,7 @@ inline fn Device.write_block(
 
 // Shares the blocks that were stored again before their run was recognized.
 fn Device.follow(edit self, leads: [Placement]) {
-  claim @size() == (old self).size()
+  claim @size() == (old self).size() and @store.storage.has_same_blocks(old @store.storage)
   claim every at in 0..@size() { @contents(at) == (old self).contents(at) }
 
   for lead in leads {

@@ -103,11 +103,18 @@ pub fn Mapping.make_private(edit self, address: Int) -> CopyId? {
 
   if @is_sole_owner(address) { return @copies.get(address) }
   if @free.is_empty() and @references.size <= @capacity {
+    spec fresh = @references.size
+    proof count_range(@copies.items(), each => each == fresh)
+    prove @copies.items().count(each => each == fresh) == 0
     @free.push(u32(@references.size))
     @references.push(0)
   }
 
   id = try @free.pop()
+
+  // A free copy's count is 0, so no address has it.
+  prove @references[id] == 0
+  proof count_range(@copies.items(), each => each == id)
   @references[id] = 1
 
   // The previous copy was shared, so it stays in use.

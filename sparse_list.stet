@@ -8,11 +8,14 @@ import hint
 const chunk_size = 1024
 
 type Chunk { items: [u32; chunk_size], used: Int }
+  claim @used == @items.count(item => item != 0)
 
 pub type SparseList { chunks: List<Box<Chunk>?>, pub readonly size: Size }
   where chunks.size == size.ceil_div(chunk_size)
 
 pub fn SparseList.new(size: Size) -> SparseList {
+  claim result.size == size and every item in result.items() { item == 0 }
+
   SparseList { chunks: List.filled(size.ceil_div(chunk_size), none), size }
 }
 
@@ -25,6 +28,7 @@ pub inline fn SparseList.get(self, at: Int) -> u32 {
 // Passes over the rest of a chunk, if it's all zeros. Otherwise it returns the same position.
 pub inline fn SparseList.skip_zeros(self, at: Int) -> Int {
   require 0 <= at < @size
+  claim at <= result <= @size and every skipped in at..result { @get(skipped) == 0 }
 
   if @chunks[at / chunk_size] is none { min(@size, (at / chunk_size + 1) * chunk_size) } else { at }
 }
@@ -32,6 +36,8 @@ pub inline fn SparseList.skip_zeros(self, at: Int) -> Int {
 // Returns the item that was there.
 pub inline fn SparseList.replace(edit self, at: Int, item: u32) -> u32 {
   require 0 <= at < @size
+  claim @size == old @size and result == (old self).items()[at]
+  claim @items() == (old self).items().with_item_at(at, item)
 
   edit place = @chunks[at / chunk_size]
   if place is none and item != 0 { place = new_chunk() }
@@ -47,4 +53,8 @@ fn new_chunk() -> Box<Chunk> {
   Box.of(Chunk { items: [0; chunk_size], used: 0 })
 }
 
-pub spec fn SparseList.items(self) -> [u32] { range_list(0, @size).map(at => @get(at)) }
+pub spec fn SparseList.items(self) -> [u32] {
+  claim result.size == @size and every at in 0..@size { result[at] == @get(at) }
+
+  range_list(0, @size).map(at => @get(at))
+}

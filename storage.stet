@@ -62,3 +62,13 @@ pub fn Storage.are_equal(edit self, first: Int, second: Int) -> Bool {
   @comparisons += 1
   @block(first) == @block(second)
 }
+
+// Whether every other block is as it was before.
+pub spec fn Storage.differs_only_at(self, before: Storage, number: Int) -> Bool {
+  @size == before.size
+    and every other in 0..@size { other == number or @block(other) == before.block(other) }
+}
+
+pub spec fn Storage.has_same_blocks(self, before: Storage) -> Bool {
+  @size == before.size and @bytes == before.bytes
+}

@@ -26,7 +26,7 @@ pub fn Successors.forget(edit self, id: CopyId) { @next[id] = no_copy }
 // Guesses the copies that come after one, for as long as they could be shared. Returns how many it
 // guessed.
 pub fn Successors.guess(self, after: CopyId, mapping: Mapping, edit guesses: [CopyId]) -> Size {
-  claim result <= guesses.size
+  claim result <= guesses.size and every i in 0..result { mapping.can_share(guesses[i]) }
 
   if @was_wrong { return 0 }
   var id = after
