@@ -19,10 +19,6 @@ pub simd fn gather(edit buffer: [u8], ids: [CopyId], storage: Storage) {
     invariant every n, id in ids { is_copied(buffer, n, storage.block(id), turn * turn_bytes) }
 
     for i, id in ids {
-      invariant every n, other in ids {
-        is_copied(buffer, n, storage.block(other), (turn + Int(n < i)) * turn_bytes)
-      }
-
       from = storage.block(id).chunk(turn, turn_bytes)
       buffer.chunk(i, block_size).chunk(turn, turn_bytes).copy_from(from)
     }

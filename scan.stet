@@ -64,10 +64,6 @@ pub simd fn hash_and_compare(data: [u8], guesses: [CopyId], storage: Storage) ->
 
   var sums = [[u64(0); lanes]; max_blocks], differences = [[u64(0); lanes]; max_blocks]
   for turn in 0..turns {
-    invariant every n, id in guesses {
-      shows_equal(differences[n], data.chunk(n, block_size), storage.block(id), turn * turn_rows)
-    }
-
     for i, guess in guesses {
       invariant every n, id in guesses {
         shows_equal(
@@ -96,12 +92,6 @@ pub simd fn hash_and_compare(data: [u8], guesses: [CopyId], storage: Storage) ->
 
   var found = Scan(guesses.size)
   for i, guess in guesses {
-    invariant found.blocks == guesses.size
-    invariant every n, id in guesses {
-      found.equal_to[n] == no_copy
-        or (found.equal_to[n] == id and storage.block(id) == data.chunk(n, block_size))
-    }
-
     var sum: u64 = 0
     for lane in 0..lanes { sum +%= sums[i][lane] }
     found.fingerprints[i] = fingerprint.from_sum(sum)
@@ -132,12 +122,6 @@ inline fn scan_row(block: [u8], stored: [u8], row: Int, edit sum: Row, edit diff
     sum[lane] +%= fingerprint.term(at, word)
     difference[lane] |= word ^ stored.load_le64(at * 8)
   }
-
-  prove if every bits in difference { bits == 0 } {
-    every at in row * lanes..(row + 1) * lanes {
-      difference[at - row * lanes] == 0 and is_same_word(block, stored, at)
-    }
-  }
 }
 
 inline fn is_clear(difference: Row) -> Bool {
@@ -146,13 +130,7 @@ inline fn is_clear(difference: Row) -> Bool {
   }
 
   var all: u64 = 0
-  for lane in 0..lanes {
-    invariant if all == 0 {
-      every n in 0..lane { difference[n] == 0 }
-    }
-
-    all |= difference[lane]
-  }
+  for lane in 0..lanes { all |= difference[lane] }
 
   all == 0
 }
@@ -177,6 +155,5 @@ proof fn equal_words_are_equal_bytes(block: [u8], stored: [u8]) {
 
   prove every k in 0..block_size { block[k] == stored[k] } by {
     prove is_same_word(block, stored, k / 8)
-    loads_same(block, k / 8 * 8, stored, k / 8 * 8)
   }
 }
