@@ -25,5 +25,7 @@
   fall during a write, and full storage may refuse an old run that it has a copy of.
 - A freed copy is forgotten: writing its bytes again stores them again.
 - Copies that were made because a count was full aren't merged when their counts fall.
+- Memory for the storage is taken as it's first written, up to 2 MiB at a time, and is kept when
+  copies are freed. The map's memory is freed when a whole stretch of addresses holds zeros.
 - The storage has at most 2^32 - 1 blocks. A size out of range, or one that the machine has no memory
   for, stops the program when the device is made.

@@ -40,7 +40,8 @@ A call fails with `:out_of_range` or `:partial_block` before it changes anything
 if the old copy is shared.
 
 The storage is in memory, so it has to fit there, and it's gone when the device is. The map adds 4
-bytes for each logical block, and 5 for each physical one. A device has one owner, and no locks.
+KiB for each stretch of 1,024 addresses that holds data, 8 bytes for each one that doesn't, and 5 to
+9 bytes for each physical block that has been used. A device has one owner, and no locks.
 
 ## How duplicates are found
 The index keeps recent fingerprints in a table, and all of them, in the order they were written, in
@@ -56,23 +57,34 @@ Writing one block costs at most one data write. It usually takes one comparison 
 of the index is written or read once in some 300 blocks. The most that one block can set off is 34
 page reads, 65 page writes and 1,026 comparisons, however much the device holds.
 
-These are from bench/main.stet, on one core. Each row writes 262,144 blocks (1 GiB), one at a time,
-to a device that holds another GiB and has a 1 MiB index. The system takes some 4 µs more the first
-time that a block of the storage is used.
+## Speed
+Most of the time goes on fetching stored blocks from memory, so calls of several blocks are quickest.
+Each copy remembers which came after it, and a write compares up to eight blocks with those guesses
+at once, as it hashes them. The index still decides what's shared. A wrong guess wastes one
+comparison, on top of those above, and `work()` leaves it out.
+
+bench/day.stet is a build server's day, which writes 32 GiB in calls of 1 to 32 blocks and reads a
+quarter of it back. The device takes 3.5 s for that on one core, which is 0.36 µs to write a block
+and 0.24 µs to read one. The program's peak is 2,436 MiB, of which 2,348 MiB is the data.
+
+These are from bench/main.stet. Each row writes 262,144 blocks (1 GiB), one at a time, to a device
+that holds another GiB and has a 1 MiB index. The system takes some 0.5 µs more the first time that
+a block of the storage is used, or longer if it has no huge pages.
 
 | Writes | Time for each | Duplicates missed |
 |-|-:|-:|
-| New blocks | 0.6 µs | |
-| Recent duplicates | 0.4 µs | 0 |
-| One old run | 0.9 µs | 0 |
-| Old runs, by 16 writers at once | 0.9 µs | 0.02% |
-| Old runs that 16 writers left in bursts | 0.9 µs | 0.05% |
-| Old runs of 128 blocks, shuffled | 0.9 µs | 1.5% |
-| Old runs, by 64 writers at once | 1.1 µs | 30% |
-| Old blocks, shuffled | 2.2 µs | 38% |
+| New blocks | 0.5 µs | |
+| Recent duplicates | 0.2 µs | 0 |
+| One old run | 0.4 µs | 0 |
+| Old runs, by 16 writers at once | 0.6 µs | 0.02% |
+| Old runs that 16 writers left in bursts | 0.6 µs | 0.05% |
+| Old runs of 128 blocks, shuffled | 0.6 µs | 1.5% |
+| Old runs, by 64 writers at once | 0.8 µs | 30% |
+| Old blocks, shuffled | 1.7 µs | 38% |
 
 ## What's proved
-These hold whatever the index says, so a fingerprint that collides or is stale can't harm your data.
+These hold whatever the index says and whatever is guessed, so a fingerprint that collides or is
+stale can't harm your data.
 - An address reads as what was last written there, or as zeros if it's new or was discarded.
 - A write or a discard changes no other address, even if the write fails partway.
 - A call is refused only if its blocks are partial or out of range, or if the storage is full. A
@@ -85,5 +97,6 @@ These hold whatever the index says, so a fingerprint that collides or is stale c
 ## What's only tested
 Finding duplicates, the index's fixed size and the limits on a write's work are tested. The tests
 include blocks with the same fingerprint, random steps against a plain list, and 8 GiB of builds in
-test/large.stet. Some bounds and sums, mostly in the index, are checked at run time, so the proofs
-above are about calls that return.
+test/large.stet. tests/plain.tests is a plain version of the whole device, which has to give the
+same bytes, use and work. Some bounds and sums, mostly in the index, are checked at run time, so the
+proofs above are about calls that return.

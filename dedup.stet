@@ -254,7 +254,8 @@ inline fn without(ids: [CopyId; max_blocks], id: CopyId) -> [CopyId; max_blocks]
   arrays.map(ids, other => if other == id { no_copy } else { other })
 }
 
-// Returns false, with the address as it was, if there's no room.
+// Returns false, with the address as it was, if there's no room. The fingerprint and `equal_to`
+// come from the block's scan.
 inline fn Device.write_block(
   edit self,
   address: Int,

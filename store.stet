@@ -10,7 +10,7 @@ import ./mapping { Capacity, CopyId, Mapping, no_copy }
 import ./storage { Storage }
 
 // A copy's number is its block on the storage. The block for no_copy is never written, so it reads
-// as zeros and takes no memory.
+// as zeros.
 pub type Store { pub readonly mapping: Mapping, pub readonly storage: Storage }
   claim @storage.size == @mapping.capacity + 1
   claim @storage.block(no_copy) == zeros
