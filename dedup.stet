@@ -2,7 +2,6 @@
 
 pub module
 
-import arrays
 import ./block { is_zero, zeros }
 import ./fingerprint { Fingerprint }
 import ./gather { gather }
@@ -233,11 +232,10 @@ simd fn Device.write_group(edit self, address: Int, data: [u8], found: Scan) -> 
 
     // This block's copy may have been written just now, since the others were compared with it.
     id = @store.mapping.copies.get(address + i)
-    prove @store.storage.differs_only_at(before.storage, id)
     prove every later in i + 1..found.blocks {
       equal_to[later] == id or @store.is_in(nth_block(data, later), equal_to[later])
     } by {
-      prove before.is_in(nth_block(data, later), equal_to[later])
+      store.other_copies_are_kept(before, @store, id, nth_block(data, later), equal_to[later])
     }
 
     equal_to = without(equal_to, id)
@@ -251,7 +249,12 @@ inline fn without(ids: [CopyId; max_blocks], id: CopyId) -> [CopyId; max_blocks]
     result[i] == if ids[i] == id { no_copy } else { ids[i] }
   }
 
-  arrays.map(ids, other => if other == id { no_copy } else { other })
+  var kept = ids
+  for i in 0..max_blocks {
+    kept[i] = if ids[i] == id { no_copy } else { ids[i] }
+  }
+
+  kept
 }
 
 // Returns false, with the address as it was, if there's no room. The fingerprint and `equal_to`

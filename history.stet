@@ -1,6 +1,5 @@
 // The fingerprints of the blocks that were written, in order, in a ring of pages on storage.
 
-import hint
 import ./fingerprint { Fingerprint }
 import ./mapping { CopyId }
 import ./page { PackedPage, Page }
@@ -37,7 +36,6 @@ pub inline fn History.append(edit self, fingerprint: Fingerprint, id: CopyId) ->
 
 // Writes the open page, and starts the next with an entry.
 fn History.open_next(edit self, fingerprint: Fingerprint, id: CopyId) {
-  hint.no_inline()
   if @open_slot < @ring.size { @ring[@open_slot] = @open.pack() } else { @ring.push(@open.pack()) }
   @open = Page()
   _ = @open.add(fingerprint, id)

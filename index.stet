@@ -5,7 +5,6 @@
 // When a sample comes by again, its page is read, and that has the blocks that were written around
 // it. Each page that's of use has the next one read, so the run is followed to its end.
 
-import hint
 import ./block { block_size }
 import ./bucket { entry_bytes }
 import ./fingerprint { Fingerprint }
@@ -109,7 +108,6 @@ inline fn Index.load(edit self, number: Int, edit leads: List<Placement>) -> Boo
 }
 
 fn Index.read_into_cache(edit self, number: Int, edit leads: List<Placement>) -> Bool {
-  hint.no_inline()
   loaded = @history.read(number) else return false
   _ = @misses.take_found(loaded, edit leads)
   @cache.insert(number, loaded)

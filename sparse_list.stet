@@ -3,8 +3,6 @@
 
 must only panic explicitly
 
-import hint
-
 const chunk_size = 1024
 
 type Chunk { items: [u32; chunk_size], used: Int }
@@ -48,10 +46,7 @@ pub inline fn SparseList.replace(edit self, at: Int, item: u32) -> u32 {
   previous
 }
 
-fn new_chunk() -> Box<Chunk> {
-  hint.no_inline()
-  Box.of(Chunk { items: [0; chunk_size], used: 0 })
-}
+fn new_chunk() -> Box<Chunk> { Box.of(Chunk { items: [0; chunk_size], used: 0 }) }
 
 pub spec fn SparseList.items(self) -> [u32] {
   claim result.size == @size and every at in 0..@size { result[at] == @get(at) }

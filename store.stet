@@ -102,3 +102,15 @@ pub spec fn Store.differs_only_at(self, before: Store, address: Int) -> Bool {
     other == address or @contents(other) == before.contents(other)
   }
 }
+
+// What a comparison found stays true while another copy is written.
+pub proof fn other_copies_are_kept(
+  before: Store,
+  after: Store,
+  written: CopyId,
+  data: [u8],
+  id: CopyId,
+) {
+  require after.storage.differs_only_at(before.storage, written), before.is_in(data, id)
+  claim id == written or after.is_in(data, id)
+}
