@@ -84,6 +84,9 @@ pub fn Device.size(self) -> Size { @store.size() }
 // Fills the buffer with the blocks that start at the address.
 pub fn Device.read(self, address: Int, edit buffer: [u8]) fails Error {
   claim succeeds == @fits(address, buffer.size)
+  claim (fails :partial_block) == (buffer.size % block_size != 0)
+  claim never fails :no_space(_)
+  claim if fails { buffer == old buffer }
   claim if succeeds {
     every i in 0..buffer.size / block_size { nth_block(buffer, i) == @contents(address + i) }
   }
@@ -103,6 +106,7 @@ pub fn Device.read(self, address: Int, edit buffer: [u8]) fails Error {
 // many were written, and the rest of the addresses hold what they held before.
 pub fn Device.write(edit self, address: Int, data: [u8]) fails Error {
   claim (succeeds or fails :no_space(_)) == (old self).fits(address, data.size)
+  claim (fails :partial_block) == (data.size % block_size != 0)
   claim if succeeds {
     @is_overwritten(old self, address, data, data.size / block_size)
   }
@@ -138,6 +142,7 @@ pub fn Device.write(edit self, address: Int, data: [u8]) fails Error {
 // Makes blocks read as zeros, and frees the copies that no other address refers to.
 pub fn Device.discard(edit self, address: Int, count: Int) fails Error {
   claim succeeds == (0 <= address <= address + count <= (old self).size())
+  claim if fails { fails :out_of_range and identical(self, old self) }
   claim @size() == (old self).size()
   claim every at in 0..@size() {
     @contents(at)

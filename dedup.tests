@@ -53,6 +53,14 @@ test "part of a block is refused" {
   expect used(device) == (0, 0)
 }
 
+test "part of a block is the reason that's given, even if it's off the device too" {
+  var device = Device(4, 4), buffer = List.filled(block_size + 1, u8(1))
+  address = each(-1, 3, 4)
+  expect device.write(address, buffer) fails :partial_block
+  expect device.read(address, edit buffer) fails :partial_block
+  expect buffer.all(byte => byte == 1)
+}
+
 test "a request for no blocks is fine, even at the end" {
   size = each(0, 2)
   var device = Device(size, 0)
