@@ -172,7 +172,9 @@ pub fn Device.discard(edit self, address: Int, count: Int) fails Error {
 }
 
 pub fn Device.usage(self) -> Usage {
+  claim result.logical_used == range_list(0, @size()).count(at => @contents(at) != zeros)
   claim result.logical_used == @store.mapping.copies.items().count(id => id != no_copy)
+  claim 0 <= result.physical_used <= result.physical_blocks
   claim result.physical_used == @store.mapping.references.count(count => count != 0)
 
   Usage {

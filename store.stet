@@ -15,6 +15,9 @@ pub type Store { pub readonly mapping: Mapping, pub readonly storage: Storage }
   claim @storage.size == @mapping.capacity + 1
   claim @storage.block(no_copy) == zeros
 
+  // Zeros take no data space: no copy that an address refers to holds them.
+  claim every id in @mapping.copies.items() { id == no_copy or @storage.block(id) != zeros }
+
 pub fn Store.new(addresses: Size, capacity: Capacity) -> Store {
   claim result.size() == addresses
   claim every address in 0..addresses { result.contents(address) == zeros }
@@ -40,9 +43,10 @@ pub fn Store.clear(edit self, address: Int) {
   @mapping.point(address, no_copy)
 }
 
-// Makes an address hold the data, and returns the copy that has it. That's the hinted copy if its
-// bytes are the same and its count isn't full. Returns none, with nothing changed, if there's no
-// room for a copy that's needed. `equal_to` is a copy that the data has already been compared with.
+// Makes an address hold data that isn't all zeros, and returns the copy that has it. That's the
+// hinted copy if its bytes are the same and its count isn't full. Returns none, with nothing
+// changed, if there's no room for a copy that's needed. `equal_to` is a copy that the data has
+// already been compared with.
 pub inline fn Store.write(
   edit self,
   address: Int,
@@ -51,7 +55,7 @@ pub inline fn Store.write(
   equal_to: CopyId = no_copy,
 ) -> CopyId? {
   require 0 <= address < @size(), data.size == block_size
-  proved require @is_in(data, equal_to)
+  proved require data != zeros, @is_in(data, equal_to)
   claim @differs_only_at(old self, address)
   claim @contents(address) == if result is none { (old self).contents(address) } else { data }
   claim @storage.differs_only_at(old @storage, @mapping.copies.get(address))

@@ -50,11 +50,11 @@ test "whatever is hinted, it holds what a plain list of blocks does" (steps: Lis
   var store = Store(5, 3), model = [u8(0); 5]
   for step in steps {
     match step {
-      :write(address, byte, hint) => {
+      :write(address, byte, hint) if byte != 0 => {
         if store.write(address, filled(byte), hint) is not none { model[address] = byte }
       }
       :merge(address, hint) => _ = store.merge(address, hint)
-      :clear(address) => {
+      :clear(address) | :write(address, _, _) => {
         store.clear(address)
         model[address] = 0
       }
