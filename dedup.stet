@@ -2,6 +2,8 @@
 
 pub module
 
+part proofs/dedup
+
 import ./block { is_zero, zeros }
 import ./fingerprint { Fingerprint }
 import ./gather { gather }
@@ -114,9 +116,13 @@ pub fn Device.write(edit self, address: Int, data: [u8]) fails Error {
   claim if fails :no_space(written) {
     0 <= written < data.size / block_size
       and @is_overwritten(old self, address, data, written)
-      and @usage().physical_used == @usage().physical_blocks
-      and nth_block(data, written) != zeros
+      and @has_no_room(address + written, nth_block(data, written))
   }
+
+  // Only new bytes take space. Zeros don't, and nor do the bytes that an address already holds.
+  claim @usage().physical_used
+    <= (old self).usage().physical_used
+      + (old self).new_blocks(address, data, data.size / block_size)
 
   claim if not (old self).fits(address, data.size) { identical(self, old self) }
 
@@ -124,6 +130,8 @@ pub fn Device.write(edit self, address: Int, data: [u8]) fails Error {
   var done = 0
   while done < count {
     invariant 0 <= done <= count and @is_overwritten(old self, address, data, done)
+    invariant @usage().physical_used
+      <= (old self).usage().physical_used + (old self).new_blocks(address, data, done)
 
     if is_zero(data.chunk(done, block_size)) {
       @store.clear(address + done)
@@ -133,7 +141,10 @@ pub fn Device.write(edit self, address: Int, data: [u8]) fails Error {
 
     found = @scan_group(address + done, data[done * block_size..])
     group = data[done * block_size..(done + found.blocks) * block_size]
+    spec before = self
     written = @write_group(address + done, group, found)
+    proof new_blocks_add_up(old self, before, address, data, done, group, written)
+    proof new_blocks_only_rise(old self, address, data, done + written, count)
     done += written
     if written < found.blocks { fail :no_space(done) }
   }
@@ -221,14 +232,16 @@ simd fn Device.write_group(edit self, address: Int, data: [u8], found: Scan) -> 
   require 0 <= address, address + found.blocks <= @size(), data.size == found.blocks * block_size
   proved require every i in 0..found.blocks { @store.is_in(nth_block(data, i), found.equal_to[i]) }
   claim result <= found.blocks and @is_overwritten(old self, address, data, result)
-  claim if result < found.blocks {
-    @usage().physical_used == @usage().physical_blocks and nth_block(data, result) != zeros
-  }
+  claim if result < found.blocks { @has_no_room(address + result, nth_block(data, result)) }
+  claim @usage().physical_used
+    <= (old self).usage().physical_used + (old self).new_blocks(address, data, result)
 
   for print in found.fingerprints[..found.blocks] { @index.prefetch(print) }
   var equal_to = found.equal_to
   for i in 0..found.blocks {
     invariant @is_overwritten(old self, address, data, i)
+    invariant @usage().physical_used
+      <= (old self).usage().physical_used + (old self).new_blocks(address, data, i)
     invariant every later in i..found.blocks {
       @store.is_in(nth_block(data, later), equal_to[later])
     }
@@ -278,7 +291,9 @@ inline fn Device.write_block(
   claim @store.differs_only_at(old @store, address)
   claim @store.storage.differs_only_at(old @store.storage, @store.mapping.copies.get(address))
   claim @contents(address) == if result { data } else { (old self).contents(address) }
-  claim result or (@usage().physical_used == @usage().physical_blocks and data != zeros)
+  claim result or @has_no_room(address, data)
+  claim @usage().physical_used
+    <= (old self).usage().physical_used + Int(result and (old self).is_new(address, data))
   claim if data == zeros {
     @store.mapping.copies.get(address) == no_copy
       and @usage().physical_used <= (old self).usage().physical_used
@@ -303,6 +318,7 @@ inline fn Device.write_block(
 fn Device.follow(edit self, leads: [Placement]) {
   claim @size() == (old self).size() and @store.storage.has_same_blocks(old @store.storage)
   claim every at in 0..@size() { @contents(at) == (old self).contents(at) }
+  claim @usage().physical_used <= (old self).usage().physical_used
 
   for lead in leads {
     if @store.merge(lead.address, lead.id) { @index.record(lead.fingerprint, lead.id) }
@@ -347,6 +363,28 @@ pub spec fn Device.is_overwritten(
         before.contents(at)
       }
   }
+}
+
+// Whether the block is neither zeros nor what the address already holds.
+pub spec fn Device.is_new(self, address: Int, block: [u8]) -> Bool {
+  block != zeros and block != @contents(address)
+}
+
+// How many of the data's first `count` blocks are new, if it's written at the address.
+pub spec fn Device.new_blocks(self, address: Int, data: [u8], count: Int) -> Int {
+  claim result >= 0
+
+  if count <= 0 { return 0 }
+  last = count - 1
+  @new_blocks(address, data, last) + Int(@is_new(address + last, nth_block(data, last)))
+}
+
+// Whether the block is new, and has neither a free copy to go in nor one of the address's own.
+pub spec fn Device.has_no_room(self, address: Int, block: [u8]) -> Bool {
+  0 <= address < @size()
+    and @is_new(address, block)
+    and @usage().physical_used == @usage().physical_blocks
+    and not @store.mapping.is_sole_owner(address)
 }
 
 pub spec fn nth_block(data: [u8], n: Int) -> [u8] {

@@ -105,6 +105,14 @@ test "every 256th duplicate gets a fresh copy, which is then shared in turn" {
   expect holds(device, 0, [1].repeat(600)) and used(device) == (600, 3)
 }
 
+test "on full storage, only new bytes at an address with no copy of its own are refused" {
+  var device = Device(600, 4)
+  device.write(0, blocks([1].repeat(510) + [2, 2, 3]))
+  expect device.write(508, blocks([1, 1, 2, 0, 4, 5])) fails :no_space(5)
+  expect device.write(507, blocks([1, 5])) fails :no_space(1)
+  expect holds(device, 507, [1, 1, 1, 2, 0, 4, 0]) and used(device) == (512, 4)
+}
+
 test "a fingerprint that leads to a copy that's been reused does no harm" {
   var device = Device(2, 2)
   device.write(0, blocks([1]))

@@ -93,6 +93,7 @@ pub fn Mapping.make_private(edit self, address: Int) -> CopyId? {
   claim (result is none)
     == ((old self).used() == @capacity and not (old self).is_sole_owner(address))
   claim @capacity == (old self).capacity
+  claim @used() <= (old self).used() + Int(not (old self).is_sole_owner(address))
   claim if result is some(id) {
     1 <= id <= @capacity
       and is_changed_at((old @copies).items(), @copies.items(), address, id)

@@ -59,7 +59,14 @@ pub inline fn Store.write(
   claim @differs_only_at(old self, address)
   claim @contents(address) == if result is none { (old self).contents(address) } else { data }
   claim @storage.differs_only_at(old @storage, @mapping.copies.get(address))
-  claim if result is none { @mapping.used() == @mapping.capacity }
+  claim if result is none {
+    @mapping.used() == @mapping.capacity
+      and not @mapping.is_sole_owner(address)
+      and data != (old self).contents(address)
+  }
+
+  claim @mapping.used()
+    <= (old self).mapping.used() + Int(result is not none and data != (old self).contents(address))
   claim if (old self).mapping.can_share(hint) and (old self).storage.block(hint) == data {
     result == hint
   }
@@ -86,7 +93,7 @@ pub inline fn Store.write(
 pub fn Store.merge(edit self, address: Int, hint: CopyId) -> Bool {
   require 0 <= address < @size()
   claim @differs_only_at(old self, address) and @contents(address) == (old self).contents(address)
-  claim @storage.has_same_blocks(old @storage)
+  claim @storage.has_same_blocks(old @storage) and @mapping.used() <= (old self).mapping.used()
 
   own = @mapping.copies.get(address)
   if hint == own or not @mapping.is_sole_owner(address) { return false }
