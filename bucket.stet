@@ -68,10 +68,16 @@ pub inline fn Bucket.add(edit self, fingerprint: Fingerprint, value: u32) -> Boo
 }
 
 // How many ways are in use.
-pub fn Bucket.size(self) -> Int { @tags.count(tag => tag != 0) }
+pub fn Bucket.size(self) -> Int {
+  claim 0 <= result <= ways
+
+  @tags.count(tag => tag != 0)
+}
 
 // Appends the tags that are in use, and then their values.
 pub fn Bucket.pack(self, edit words: List<u32>) {
+  claim words.size == (old words).size + 2 * @size()
+
   words.extend(@tags[..@size()])
   words.extend(@values[..@size()])
 }

@@ -35,6 +35,8 @@ const unguessed_blocks = 4
 
 // It's unique so that a slip can't copy the whole storage.
 pub unique type Device { store: Store, index: Index, successors: Successors }
+  // No call changes the size of the device, its storage or its index.
+  claim every method { @has_same_sizes(old self) }
 
 pub type Error =
   | out_of_range   // Some of the blocks aren't on the device. Nothing was changed.
@@ -70,7 +72,8 @@ pub fn Device.new(
   physical_blocks: Capacity,
   index_bytes: IndexSize = default_index_bytes,
 ) -> Device {
-  claim result.size() == logical_blocks
+  claim result.size() == logical_blocks and result.usage().physical_blocks == physical_blocks
+  claim result.usage().physical_used == 0 and result.usage().index_bytes <= index_bytes
   claim every address in 0..logical_blocks { result.contents(address) == zeros }
 
   Device {
@@ -340,6 +343,15 @@ fn Device.check_range(self, address: Int, count: Int) {
 // The block that `read` gives for an address.
 pub spec fn Device.contents(self, address: Int) -> [u8] {
   if 0 <= address < @size() { @store.contents(address) } else { [] }
+}
+
+pub spec fn Device.has_same_sizes(self, before: Device) -> Bool {
+  now = @usage()
+  was = before.usage()
+  now.logical_blocks == was.logical_blocks
+    and now.physical_blocks == was.physical_blocks
+    and now.index_bytes == was.index_bytes
+    and now.index_blocks == was.index_blocks
 }
 
 // Whether that many bytes, from the address on, are whole blocks of the device.

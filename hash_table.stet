@@ -4,11 +4,13 @@
 import ./bucket { Bucket, bucket_bytes }
 import ./fingerprint { Fingerprint }
 
-pub type HashTable { buckets: List<Bucket> }
+pub type HashTable { buckets: List<Bucket> } where buckets.size > 0
+  claim every pub method { @bytes() == (old self).bytes() }
 
 // Makes the largest table that fits in that many bytes.
 pub fn HashTable.new(bytes: Int) -> HashTable {
   require bytes >= bucket_bytes
+  claim bytes - bucket_bytes < result.bytes() <= bytes
 
   HashTable { buckets: List.filled(bytes / bucket_bytes, Bucket()) }
 }

@@ -7,18 +7,26 @@ import ./page { PackedPage, Page }
 // Pages are numbered from 0 as they're opened. A page's slot is its place in the ring.
 pub type Slot = u32
 
+// That many pages, which are 16 TiB, use every slot.
+pub const max_pages = 1 << 32
+
 // The ring stands for a block of storage for each page, but only takes memory for the entries.
 pub type History {
   ring: List<PackedPage>,
-  pub readonly size: Size,
+  pub readonly size: Int where 0 < it <= max_pages,
   pub readonly reads: Int = 0,
   open: Page,  // This one is still being filled, and isn't on the storage yet.
   open_number: Int = 0,
   open_slot: Slot = 0,
 }
+  // The ring never has more pages than its size, and each new one then replaces the oldest.
+  claim @open_number >= 0 and @ring.size == min(@open_number, @size)
+  claim @open_slot == @open_number % @size
+  claim every method { @size == old @size }
 
 pub fn History.new(pages: Size) -> History {
-  require pages > 0
+  require 0 < pages <= max_pages
+  claim result.size == pages
 
   var ring = List<PackedPage>()
   ring.reserve_exact(pages)

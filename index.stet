@@ -37,12 +37,16 @@ pub type Index {
   cache: PageCache,
   misses: Misses,
 }
+  claim every method {
+    @bytes() == (old self).bytes() and @history.size == (old @history).size
+  }
 
 // The fingerprint decides, so a block is a sample wherever and whenever it's written.
 fn is_sample(fingerprint: Fingerprint) -> Bool { fingerprint % sample_rate == 0 }
 
 pub fn Index.new(bytes: Size) -> Index {
   require bytes >= min_bytes
+  claim result.bytes() <= bytes
 
   cache = PageCache(min(page_cache.max_pages, bytes / 4 / page_cache.entry_bytes))
   table_bytes = (bytes - cache.bytes() - fixed_bytes) / 2
@@ -52,7 +56,7 @@ pub fn Index.new(bytes: Size) -> Index {
   Index {
     recent: HashTable(table_bytes),
     samples: HashTable(table_bytes),
-    history: History(pages),
+    history: History(min(pages, history.max_pages)),
     cache,
     misses: Misses(),
   }

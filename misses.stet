@@ -19,6 +19,7 @@ pub const bytes = window * 24
 
 // A ring with an entry for each write. Those that weren't misses have no copy.
 pub type Misses { ring: List<Placement>, next: Int = 0 }
+  claim @ring.size == window and 0 <= @next < window
 
 pub fn Misses.new() -> Misses {
   Misses { ring: List.filled(window, Placement { address: 0, fingerprint: 0, id: no_copy }) }

@@ -15,6 +15,11 @@ pub type Page { buckets: [Bucket; bucket_count] }
 
 // A page without its empty ways, which are over a third of it.
 pub type PackedPage { sizes: [u8; bucket_count], words: List<u32> }
+  claim every size in @sizes { size <= ways }
+  claim @words.size == 2 * @sizes.sum(size => Int(size)) + ways
+
+  // It's no larger than the page that it stands for, apart from the words that pad its end.
+  claim 4 * (@words.size - ways) <= block_size
 
 pub fn Page.new() -> Page { Page { buckets: [Bucket(); bucket_count] } }
 
@@ -33,9 +38,18 @@ pub inline fn Page.add(edit self, fingerprint: Fingerprint, id: CopyId) -> Bool 
 
 pub fn Page.pack(self) -> PackedPage {
   var packed = PackedPage { sizes: [0; bucket_count], words: [] }
-  for i, each in @buckets { packed.sizes[i] = u8(each.size()) }
+  for i, each in @buckets {
+    invariant every n in 0..i { packed.sizes[n] == @buckets[n].size() }
+
+    packed.sizes[i] = u8(each.size())
+  }
+
   packed.words.reserve_exact(2 * packed.sizes.sum(size => Int(size)) + ways)
-  for each in @buckets { each.pack(edit packed.words) }
+  for i, each in @buckets {
+    invariant packed.words.size == 2 * packed.sizes[..i].sum(size => Int(size))
+
+    each.pack(edit packed.words)
+  }
 
   // This lets the last bucket be loaded whole, like the others.
   packed.words.grow_by(ways, 0)

@@ -19,9 +19,13 @@ pub type PageCache {
   pages: List<Page>,
   entries: List<Entry> = [],
   newest_first: List<u8> = [],  // The places, by falling page number.
-  capacity: Size,
+  capacity: Int where 0 < it <= max_pages,
   clock: Int = 0,
 }
+  claim @pages.size == @entries.size == @newest_first.size and @pages.size <= @capacity
+  claim every place in @newest_first { place < @entries.size }
+  claim every place in 0..@entries.size { @newest_first.count(each => each == place) == 1 }
+  claim every method { @capacity == old @capacity }
 
 pub data Hit { number: Int, id: CopyId }
 
@@ -61,6 +65,7 @@ pub fn PageCache.insert(edit self, number: Int, page: Page) {
     place = @entries.find_min_by(each => each.last_used) else panic("a full cache has pages")
     @entries[place] = entry
     @pages[place] = page
+    proof counts_add_up(@newest_first, place)
     @newest_first.retain(other => other != place)
   }
 
@@ -78,4 +83,10 @@ pub inline fn PageCache.find(self, fingerprint: Fingerprint) -> Hit? {
   }
 
   none
+}
+
+proof fn counts_add_up(places: [u8], place: Int) {
+  claim places.count(each => each == place) + places.count(each => each != place) == places.size
+
+  if places.size > 0 { counts_add_up(places[..places.size - 1], place) }
 }
