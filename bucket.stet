@@ -9,13 +9,21 @@ pub const bucket_bytes = ways * entry_bytes
 // An entry keeps only a fingerprint's low bits, as its tag. The high ones choose the bucket.
 pub type Bucket { tags: [u32; ways], values: [u32; ways] }
 
-pub fn Bucket.new() -> Bucket { Bucket { tags: [0; ways], values: [0; ways] } }
+pub fn Bucket.new() -> Bucket {
+  claim result.size() == 0
+
+  Bucket { tags: [0; ways], values: [0; ways] }
+}
 
 // The top bit is set so that no tag is 0, which marks an empty way.
 fn tag_of(fingerprint: Fingerprint) -> u32 { u32.wrap(fingerprint) | 0x8000_0000 }
 
 // Has a bit for each way with that tag. It tests them all at once, with no branch for each.
 inline fn Bucket.ways_with(self, tag: u32) -> u32 {
+  claim if result == 0 {
+    every each in @tags { each != tag }
+  }
+
   var matches: u32 = 0
   for way in 0..ways {
     matches |= if @tags[way] == tag { u32(1) << way } else { 0 }
@@ -57,6 +65,9 @@ inline fn with_first(items: [u32; ways], first: u32, dropped: u32) -> [u32; ways
 
 // Like `put`, but it keeps no order and forgets nothing. Returns false if there's no room.
 pub inline fn Bucket.add(edit self, fingerprint: Fingerprint, value: u32) -> Bool {
+  claim result or (identical(self, old self) and @size() == ways)
+  claim @size() <= (old self).size() + 1
+
   tag = tag_of(fingerprint)
 
   // The empty ways come last, so a way that has the tag is found before them.

@@ -128,11 +128,13 @@ pub fn Device.write(edit self, address: Int, data: [u8]) fails Error {
       + (old self).new_blocks(address, data, data.size / block_size)
 
   claim if not (old self).fits(address, data.size) { identical(self, old self) }
+  claim @has_worked_for(old self, data.size / block_size)
 
   count = @block_count(address, data.size)
   var done = 0
   while done < count {
     invariant 0 <= done <= count and @is_overwritten(old self, address, data, done)
+    invariant @has_worked_for(old self, done)
     invariant @usage().physical_used
       <= (old self).usage().physical_used + (old self).new_blocks(address, data, done)
 
@@ -235,6 +237,7 @@ simd fn Device.write_group(edit self, address: Int, data: [u8], found: Scan) -> 
   require 0 <= address, address + found.blocks <= @size(), data.size == found.blocks * block_size
   proved require every i in 0..found.blocks { @store.is_in(nth_block(data, i), found.equal_to[i]) }
   claim result <= found.blocks and @is_overwritten(old self, address, data, result)
+  claim @has_worked_for(old self, found.blocks)
   claim if result < found.blocks { @has_no_room(address + result, nth_block(data, result)) }
   claim @usage().physical_used
     <= (old self).usage().physical_used + (old self).new_blocks(address, data, result)
@@ -242,7 +245,7 @@ simd fn Device.write_group(edit self, address: Int, data: [u8], found: Scan) -> 
   for print in found.fingerprints[..found.blocks] { @index.prefetch(print) }
   var equal_to = found.equal_to
   for i in 0..found.blocks {
-    invariant @is_overwritten(old self, address, data, i)
+    invariant @is_overwritten(old self, address, data, i) and @has_worked_for(old self, i)
     invariant @usage().physical_used
       <= (old self).usage().physical_used + (old self).new_blocks(address, data, i)
     invariant every later in i..found.blocks {
@@ -295,6 +298,7 @@ inline fn Device.write_block(
   claim @store.storage.differs_only_at(old @store.storage, @store.mapping.copies.get(address))
   claim @contents(address) == if result { data } else { (old self).contents(address) }
   claim result or @has_no_room(address, data)
+  claim @has_worked_for(old self, 1)
   claim @usage().physical_used
     <= (old self).usage().physical_used + Int(result and (old self).is_new(address, data))
   claim if data == zeros {
@@ -322,8 +326,13 @@ fn Device.follow(edit self, leads: [Placement]) {
   claim @size() == (old self).size() and @store.storage.has_same_blocks(old @store.storage)
   claim every at in 0..@size() { @contents(at) == (old self).contents(at) }
   claim @usage().physical_used <= (old self).usage().physical_used
+  claim @store.storage.has_cost(old @store.storage, writes: 0, comparisons: leads.size)
+  claim @index.has_only_recorded(old @index, leads.size)
 
-  for lead in leads {
+  for done, lead in leads {
+    invariant @store.storage.has_cost(old @store.storage, writes: 0, comparisons: done)
+    invariant @index.has_only_recorded(old @index, done)
+
     if @store.merge(lead.address, lead.id) { @index.record(lead.fingerprint, lead.id) }
   }
 }
@@ -352,6 +361,17 @@ pub spec fn Device.has_same_sizes(self, before: Device) -> Bool {
     and now.physical_blocks == was.physical_blocks
     and now.index_bytes == was.index_bytes
     and now.index_blocks == was.index_blocks
+}
+
+// Whether the work since is within the limits for writing that many blocks. They're README.md's
+// numbers, written out so that a change to the index's constants can't move them.
+pub spec fn Device.has_worked_for(self, before: Device, blocks: Int) -> Bool {
+  now = @work()
+  was = before.work()
+  now.data_writes - was.data_writes <= blocks
+    and now.comparisons - was.comparisons <= 1026 * blocks
+    and now.index_reads - was.index_reads <= 34 * blocks
+    and now.index_writes - was.index_writes <= 65 * blocks
 }
 
 // Whether that many bytes, from the address on, are whole blocks of the device.

@@ -1,5 +1,6 @@
 // The fingerprints of the blocks that were written, in order, in a ring of pages on storage.
 
+import ./bucket { ways }
 import ./fingerprint { Fingerprint }
 import ./mapping { CopyId }
 import ./page { PackedPage, Page }
@@ -18,10 +19,13 @@ pub type History {
   open: Page,  // This one is still being filled, and isn't on the storage yet.
   open_number: Int = 0,
   open_slot: Slot = 0,
+  // How many entries have been added to the open page, up to the fewest that could fill it.
+  added: ProofOnly<Int> = proof_only(0),
 }
   // The ring never has more pages than its size, and each new one then replaces the oldest.
   claim @open_number >= 0 and @ring.size == min(@open_number, @size)
   claim @open_slot == @open_number % @size
+  claim 0 <= @added <= ways and @open.buckets_hold_at_most(@added)
   claim every method { @size == old @size }
 
 pub fn History.new(pages: Size) -> History {
@@ -38,15 +42,25 @@ pub fn History.writes(self) -> Int { @open_number }
 
 // Adds an entry, and returns the slot of its page.
 pub inline fn History.append(edit self, fingerprint: Fingerprint, id: CopyId) -> Slot {
-  if not @open.add(fingerprint, id) { @open_next(fingerprint, id) }
+  claim @progress() <= (old self).progress() + 1 and @reads == old @reads
+
+  if @open.add(fingerprint, id) {
+    @added = proof_only(min(ways, @added + 1))
+  } else {
+    @open_next(fingerprint, id)
+  }
+
   @open_slot
 }
 
 // Writes the open page, and starts the next with an entry.
 fn History.open_next(edit self, fingerprint: Fingerprint, id: CopyId) {
+  claim @writes() == (old self).writes() + 1 and @added == 1 and @reads == old @reads
+
   if @open_slot < @ring.size { @ring[@open_slot] = @open.pack() } else { @ring.push(@open.pack()) }
   @open = Page()
   _ = @open.add(fingerprint, id)
+  @added = proof_only(1)
   @open_number += 1
   @open_slot = u32(@open_number % @size)
 }
@@ -58,7 +72,17 @@ pub fn History.number_in(self, slot: Slot) -> Int {
 
 // Returns none unless the page has been written, and not yet overwritten.
 pub fn History.read(edit self, number: Int) -> Page? {
+  claim @reads == old @reads + Int(result is not none) and @progress() == (old self).progress()
+
   if not max(0, @open_number - @size) <= number < @open_number { return none }
   @reads += 1
   @ring[number % @size].unpack()
+}
+
+// An entry adds at most 1 to this, and a page that's written stands for `ways` of it. So even
+// fingerprints that all fall in one bucket can't have pages written more often than that.
+pub spec fn History.progress(self) -> Int {
+  claim ways * @writes() <= result <= ways * (@writes() + 1)
+
+  ways * @open_number + @added
 }

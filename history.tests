@@ -32,3 +32,11 @@ test "a fingerprint that repeats takes one entry, with its latest copy" {
   for id in 1..=1000 { expect history.append(5, u32(id)) == 0 }
   expect history.open.get(5) == 1000
 }
+
+test "the 1,025 entries that one write can add fill 65 pages, if they all fall in one bucket" {
+  var history = History(3)
+  for n in 0..ways { _ = history.append(u64(n), 1) }
+  expect history.writes() == 0
+  for n in ways..ways + 1025 { _ = history.append(u64(n), 1) }
+  expect history.writes() == 65 and history.ring.size == 3
+}

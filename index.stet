@@ -80,6 +80,8 @@ pub inline fn Index.find(
   fingerprint: Fingerprint,
   edit leads: List<Placement>,
 ) -> CopyId? {
+  claim @has_only_read(old self, max_look_back + 2, leads.size - (old leads).size)
+
   // This comes first even if the sample is recent, since its neighbors may not be.
   if is_sample(fingerprint) and @samples.get(fingerprint) is some(slot) {
     number = @history.number_in(slot)
@@ -94,6 +96,8 @@ pub inline fn Index.find(
 
 // Notes a write, and the hint that `find` gave for it.
 pub inline fn Index.note_write(edit self, written: Placement, hint: CopyId) {
+  claim @has_only_recorded(old self, 1)
+
   if written.id == hint { @misses.note_hit() } else { @misses.note_miss(written) }
   @record(written.fingerprint, written.id)
 }
@@ -101,6 +105,8 @@ pub inline fn Index.note_write(edit self, written: Placement, hint: CopyId) {
 // Notes which copy a block has. Duplicates are noted too, so that the latest pages have the
 // whole of a run that mixes old and new blocks, and so that what's in use doesn't age out.
 pub inline fn Index.record(edit self, fingerprint: Fingerprint, id: CopyId) {
+  claim @has_only_recorded(old self, 1)
+
   @recent.put(fingerprint, id)
   slot = @history.append(fingerprint, id)
   if is_sample(fingerprint) { @samples.put(fingerprint, slot) }
@@ -108,10 +114,14 @@ pub inline fn Index.record(edit self, fingerprint: Fingerprint, id: CopyId) {
 
 // Has the page in the cache, if the history has it. Returns whether it had to be read.
 inline fn Index.load(edit self, number: Int, edit leads: List<Placement>) -> Bool {
+  claim @has_only_read(old self, 1, leads.size - (old leads).size)
+
   not @cache.touch(number) and @read_into_cache(number, edit leads)
 }
 
 fn Index.read_into_cache(edit self, number: Int, edit leads: List<Placement>) -> Bool {
+  claim @has_only_read(old self, 1, leads.size - (old leads).size)
+
   loaded = @history.read(number) else return false
   _ = @misses.take_found(loaded, edit leads)
   @cache.insert(number, loaded)
@@ -120,10 +130,27 @@ fn Index.read_into_cache(edit self, number: Int, edit leads: List<Placement>) ->
 
 // Looks for the start of a run in the pages before the one that it was recognized in.
 fn Index.look_back(edit self, from: Int, edit leads: List<Placement>) {
+  claim @has_only_read(old self, max_look_back, leads.size - (old leads).size)
+
   var gap = 0
   for distance in 1..=max_look_back {
+    invariant @has_only_read(old self, distance - 1, leads.size - (old leads).size)
+
     earlier = @history.read(from - distance) else return
     gap = if @misses.take_found(earlier, edit leads) { 0 } else { gap + 1 }
     if gap > max_gap { return }
   }
+}
+
+// Whether it has read at most that many pages and added to none, and each lead used up a miss.
+pub spec fn Index.has_only_read(self, before: Index, pages: Int, leads: Int) -> Bool {
+  @history.reads <= before.history.reads + pages
+    and @history.progress() == before.history.progress()
+    and leads == before.misses.waiting() - @misses.waiting()
+}
+
+// Whether it has added at most that many entries to the history, and read no page.
+pub spec fn Index.has_only_recorded(self, before: Index, entries: Int) -> Bool {
+  @history.reads == before.history.reads
+    and @history.progress() <= before.history.progress() + entries
 }

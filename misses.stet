@@ -38,8 +38,12 @@ pub fn Misses.note_hit(edit self) {
 // Moves the misses for which the page names another copy to `leads`, each with that copy. Returns
 // whether there were any.
 pub simd fn Misses.take_found(edit self, found_in: Page, edit leads: List<Placement>) -> Bool {
+  claim leads.size + @waiting() == (old leads).size + (old self).waiting()
+
   before = leads.size
   for edit miss in @ring {
+    invariant leads.size + @ring.count(each => each.id != no_copy) == before + (old self).waiting()
+
     if miss.id != no_copy and found_in.get(miss.fingerprint) is some(id) and id != miss.id {
       leads.push(Placement { ..miss, id })
       miss.id = no_copy
@@ -47,4 +51,11 @@ pub simd fn Misses.take_found(edit self, found_in: Page, edit leads: List<Placem
   }
 
   leads.size > before
+}
+
+// How many misses could still become leads.
+pub spec fn Misses.waiting(self) -> Int {
+  claim 0 <= result <= window
+
+  @ring.count(each => each.id != no_copy)
 }

@@ -21,7 +21,11 @@ pub type PackedPage { sizes: [u8; bucket_count], words: List<u32> }
   // It's no larger than the page that it stands for, apart from the words that pad its end.
   claim 4 * (@words.size - ways) <= block_size
 
-pub fn Page.new() -> Page { Page { buckets: [Bucket(); bucket_count] } }
+pub fn Page.new() -> Page {
+  claim result.buckets_hold_at_most(0)
+
+  Page { buckets: [Bucket(); bucket_count] }
+}
 
 fn Page.bucket(self, fingerprint: Fingerprint) -> edit Bucket {
   @buckets[Int(fingerprint >> 32) % bucket_count]
@@ -33,6 +37,11 @@ pub inline fn Page.get(self, fingerprint: Fingerprint) -> CopyId? {
 
 // Returns false, with nothing changed, if that would push out another fingerprint's entry.
 pub inline fn Page.add(edit self, fingerprint: Fingerprint, id: CopyId) -> Bool {
+  claim result or (identical(self, old self) and not @buckets_hold_at_most(ways - 1))
+  claim every entries: Int {
+    if (old self).buckets_hold_at_most(entries) { @buckets_hold_at_most(entries + 1) }
+  }
+
   @bucket(fingerprint).add(fingerprint, id)
 }
 
@@ -64,4 +73,8 @@ pub simd fn PackedPage.unpack(self) -> Page {
   }
 
   unpacked
+}
+
+pub spec fn Page.buckets_hold_at_most(self, entries: Int) -> Bool {
+  every each in @buckets { each.size() <= entries }
 }

@@ -28,7 +28,7 @@ pub inline fn Storage.block(self, number: Int) -> [u8] {
 
 pub fn Storage.write(edit self, number: Int, data: [u8]) {
   require 0 <= number < @size, data.size == block_size
-  claim @size == old @size
+  claim @size == old @size and @has_cost(old self, writes: 1, comparisons: 0)
   claim @block(number) == data
   claim every other in 0..@size { other == number or @block(other) == (old self).block(other) }
 
@@ -46,7 +46,7 @@ pub fn Storage.write(edit self, number: Int, data: [u8]) {
 pub fn Storage.holds(edit self, number: Int, data: [u8], was_equal: Bool = false) -> Bool {
   require 0 <= number < @size
   proved require if was_equal { @block(number) == data }
-  claim result == (@block(number) == data)
+  claim result == (@block(number) == data) and @has_cost(old self, writes: 0, comparisons: 1)
   claim @size == old @size and @bytes == old @bytes
 
   @comparisons += 1
@@ -57,6 +57,7 @@ pub fn Storage.holds(edit self, number: Int, data: [u8], was_equal: Bool = false
 pub fn Storage.are_equal(edit self, first: Int, second: Int) -> Bool {
   require 0 <= first < @size, 0 <= second < @size
   claim result == (@block(first) == @block(second))
+  claim @has_cost(old self, writes: 0, comparisons: 1)
   claim @size == old @size and @bytes == old @bytes
 
   @comparisons += 1
@@ -71,4 +72,9 @@ pub spec fn Storage.differs_only_at(self, before: Storage, number: Int) -> Bool 
 
 pub spec fn Storage.has_same_blocks(self, before: Storage) -> Bool {
   @size == before.size and @bytes == before.bytes
+}
+
+// Whether it has done at most that much work since.
+pub spec fn Storage.has_cost(self, before: Storage, writes: Int, comparisons: Int) -> Bool {
+  @writes <= before.writes + writes and @comparisons <= before.comparisons + comparisons
 }

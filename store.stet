@@ -59,6 +59,7 @@ pub inline fn Store.write(
   claim @differs_only_at(old self, address)
   claim @contents(address) == if result is none { (old self).contents(address) } else { data }
   claim @storage.differs_only_at(old @storage, @mapping.copies.get(address))
+  claim @storage.has_cost(old @storage, writes: 1, comparisons: 2)
   claim if result is none {
     @mapping.used() == @mapping.capacity
       and not @mapping.is_sole_owner(address)
@@ -94,6 +95,7 @@ pub fn Store.merge(edit self, address: Int, hint: CopyId) -> Bool {
   require 0 <= address < @size()
   claim @differs_only_at(old self, address) and @contents(address) == (old self).contents(address)
   claim @storage.has_same_blocks(old @storage) and @mapping.used() <= (old self).mapping.used()
+  claim @storage.has_cost(old @storage, writes: 0, comparisons: 1)
 
   own = @mapping.copies.get(address)
   if hint == own or not @mapping.is_sole_owner(address) { return false }

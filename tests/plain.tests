@@ -13,7 +13,7 @@ fn make_keys() -> List<u64> {
   List.filled_by(512, _ => rng.next())
 }
 
-fn fingerprint(data: [u8]) -> u64 {
+pub fn fingerprint(data: [u8]) -> u64 {
   var sum: u64 = 0
   for i, key in keys {
     masked = data.load_le64(i * 8) ^ key
