@@ -20,6 +20,7 @@ fn tag_of(fingerprint: Fingerprint) -> u32 { u32.wrap(fingerprint) | 0x8000_0000
 
 // Has a bit for each way with that tag. It tests them all at once, with no branch for each.
 inline fn Bucket.ways_with(self, tag: u32) -> u32 {
+  claim result < 1 << ways
   claim if result == 0 {
     every each in @tags { each != tag }
   }

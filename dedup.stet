@@ -4,7 +4,11 @@ pub module
 
 part proofs/dedup
 
+// A panic would leave a write half done. This has every guard proved, here and in all the imports.
+must only panic explicitly
+
 import ./block { is_zero, zeros }
+import ./counter
 import ./fingerprint { Fingerprint }
 import ./gather { gather }
 import ./index { Index }
@@ -35,6 +39,9 @@ const unguessed_blocks = 4
 
 // It's unique so that a slip can't copy the whole storage.
 pub unique type Device { store: Store, index: Index, successors: Successors }
+  claim @successors.capacity() == @store.mapping.capacity
+  claim @index.misses.address_limit <= @store.size()
+
   // No call changes the size of the device, its storage or its index.
   claim every method { @has_same_sizes(old self) }
 
@@ -88,6 +95,8 @@ pub fn Device.size(self) -> Size { @store.size() }
 
 // Fills the buffer with the blocks that start at the address.
 pub fn Device.read(self, address: Int, edit buffer: [u8]) fails Error {
+  claim never panics
+  claim terminates
   claim succeeds == @fits(address, buffer.size)
   claim (fails :partial_block) == (buffer.size % block_size != 0)
   claim never fails :no_space(_)
@@ -110,6 +119,8 @@ pub fn Device.read(self, address: Int, edit buffer: [u8]) fails Error {
 // Writes blocks in order, starting at the address. If the storage fills up, the failure says how
 // many were written, and the rest of the addresses hold what they held before.
 pub fn Device.write(edit self, address: Int, data: [u8]) fails Error {
+  claim never panics except [counter.add_one]
+  claim terminates
   claim (succeeds or fails :no_space(_)) == (old self).fits(address, data.size)
   claim (fails :partial_block) == (data.size % block_size != 0)
   claim if succeeds {
@@ -157,6 +168,8 @@ pub fn Device.write(edit self, address: Int, data: [u8]) fails Error {
 
 // Makes blocks read as zeros, and frees the copies that no other address refers to.
 pub fn Device.discard(edit self, address: Int, count: Int) fails Error {
+  claim never panics
+  claim terminates
   claim succeeds == (0 <= address <= address + count <= (old self).size())
   claim if fails { fails :out_of_range and identical(self, old self) }
   claim @size() == (old self).size()
@@ -188,6 +201,7 @@ pub fn Device.discard(edit self, address: Int, count: Int) fails Error {
 }
 
 pub fn Device.usage(self) -> Usage {
+  claim never panics
   claim result.logical_used == range_list(0, @size()).count(at => @contents(at) != zeros)
   claim result.logical_used == @store.mapping.copies.items().count(id => id != no_copy)
   claim 0 <= result.physical_used <= result.physical_blocks
@@ -213,12 +227,14 @@ pub fn Device.work(self) -> Work {
 }
 
 fn Device.copy_before(self, address: Int) -> CopyId {
+  require address <= @size()
+
   if address > 0 { @store.mapping.copies.get(address - 1) } else { no_copy }
 }
 
 // Scans the first few blocks of the data, which are to be written at the address.
 fn Device.scan_group(self, address: Int, data: [u8]) -> Scan {
-  require data.size >= block_size
+  require address <= @size(), data.size >= block_size
   claim 0 < result.blocks <= data.size / block_size
   claim every i in 0..result.blocks { @store.is_in(nth_block(data, i), result.equal_to[i]) }
 
@@ -323,6 +339,7 @@ inline fn Device.write_block(
 
 // Shares the blocks that were stored again before their run was recognized.
 fn Device.follow(edit self, leads: [Placement]) {
+  proved require every lead in leads { 0 <= lead.address < @size() }
   claim @size() == (old self).size() and @store.storage.has_same_blocks(old @store.storage)
   claim every at in 0..@size() { @contents(at) == (old self).contents(at) }
   claim @usage().physical_used <= (old self).usage().physical_used

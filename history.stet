@@ -1,6 +1,7 @@
 // The fingerprints of the blocks that were written, in order, in a ring of pages on storage.
 
 import ./bucket { ways }
+import ./counter { add_one }
 import ./fingerprint { Fingerprint }
 import ./mapping { CopyId }
 import ./page { PackedPage, Page }
@@ -61,7 +62,7 @@ fn History.open_next(edit self, fingerprint: Fingerprint, id: CopyId) {
   @open = Page()
   _ = @open.add(fingerprint, id)
   @added = proof_only(1)
-  @open_number += 1
+  add_one(edit @open_number)
   @open_slot = u32(@open_number % @size)
 }
 
@@ -72,10 +73,11 @@ pub fn History.number_in(self, slot: Slot) -> Int {
 
 // Returns none unless the page has been written, and not yet overwritten.
 pub fn History.read(edit self, number: Int) -> Page? {
+  claim if result is not none { 0 <= number < @writes() }
   claim @reads == old @reads + Int(result is not none) and @progress() == (old self).progress()
 
   if not max(0, @open_number - @size) <= number < @open_number { return none }
-  @reads += 1
+  add_one(edit @reads)
   @ring[number % @size].unpack()
 }
 

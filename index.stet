@@ -11,7 +11,7 @@ import ./fingerprint { Fingerprint }
 import ./hash_table { HashTable }
 import ./history { History }
 import ./mapping { CopyId }
-import ./misses { Misses, Placement }
+import ./misses { Misses, Placement, are_below }
 import ./page { typical_entries }
 import ./page_cache { PageCache }
 
@@ -35,7 +35,7 @@ pub type Index {
   samples: HashTable,  // From a fingerprint to its slot in the history.
   pub readonly history: History,
   cache: PageCache,
-  misses: Misses,
+  pub readonly misses: Misses,
 }
   claim every method {
     @bytes() == (old self).bytes() and @history.size == (old @history).size
@@ -46,7 +46,7 @@ fn is_sample(fingerprint: Fingerprint) -> Bool { fingerprint % sample_rate == 0 
 
 pub fn Index.new(bytes: Size) -> Index {
   require bytes >= min_bytes
-  claim result.bytes() <= bytes
+  claim result.bytes() <= bytes and result.misses.address_limit == 0
 
   cache = PageCache(min(page_cache.max_pages, bytes / 4 / page_cache.entry_bytes))
   table_bytes = (bytes - cache.bytes() - fixed_bytes) / 2
@@ -80,7 +80,7 @@ pub inline fn Index.find(
   fingerprint: Fingerprint,
   edit leads: List<Placement>,
 ) -> CopyId? {
-  claim @has_only_read(old self, max_look_back + 2, leads.size - (old leads).size)
+  claim @has_only_read(old self, max_look_back + 2, old leads, leads)
 
   // This comes first even if the sample is recent, since its neighbors may not be.
   if is_sample(fingerprint) and @samples.get(fingerprint) is some(slot) {
@@ -96,6 +96,8 @@ pub inline fn Index.find(
 
 // Notes a write, and the hint that `find` gave for it.
 pub inline fn Index.note_write(edit self, written: Placement, hint: CopyId) {
+  proved require 0 <= written.address < Int.max_value()
+  claim @misses.address_limit <= max((old @misses).address_limit, written.address + 1)
   claim @has_only_recorded(old self, 1)
 
   if written.id == hint { @misses.note_hit() } else { @misses.note_miss(written) }
@@ -105,7 +107,7 @@ pub inline fn Index.note_write(edit self, written: Placement, hint: CopyId) {
 // Notes which copy a block has. Duplicates are noted too, so that the latest pages have the
 // whole of a run that mixes old and new blocks, and so that what's in use doesn't age out.
 pub inline fn Index.record(edit self, fingerprint: Fingerprint, id: CopyId) {
-  claim @has_only_recorded(old self, 1)
+  claim @has_only_recorded(old self, 1) and identical(@misses, old @misses)
 
   @recent.put(fingerprint, id)
   slot = @history.append(fingerprint, id)
@@ -114,13 +116,15 @@ pub inline fn Index.record(edit self, fingerprint: Fingerprint, id: CopyId) {
 
 // Has the page in the cache, if the history has it. Returns whether it had to be read.
 inline fn Index.load(edit self, number: Int, edit leads: List<Placement>) -> Bool {
-  claim @has_only_read(old self, 1, leads.size - (old leads).size)
+  claim @has_only_read(old self, 1, old leads, leads)
+  claim if result { number >= 0 }
 
   not @cache.touch(number) and @read_into_cache(number, edit leads)
 }
 
 fn Index.read_into_cache(edit self, number: Int, edit leads: List<Placement>) -> Bool {
-  claim @has_only_read(old self, 1, leads.size - (old leads).size)
+  claim @has_only_read(old self, 1, old leads, leads)
+  claim if result { number >= 0 }
 
   loaded = @history.read(number) else return false
   _ = @misses.take_found(loaded, edit leads)
@@ -130,11 +134,12 @@ fn Index.read_into_cache(edit self, number: Int, edit leads: List<Placement>) ->
 
 // Looks for the start of a run in the pages before the one that it was recognized in.
 fn Index.look_back(edit self, from: Int, edit leads: List<Placement>) {
-  claim @has_only_read(old self, max_look_back, leads.size - (old leads).size)
+  require from >= 0
+  claim @has_only_read(old self, max_look_back, old leads, leads)
 
   var gap = 0
   for distance in 1..=max_look_back {
-    invariant @has_only_read(old self, distance - 1, leads.size - (old leads).size)
+    invariant @has_only_read(old self, distance - 1, old leads, leads)
 
     earlier = @history.read(from - distance) else return
     gap = if @misses.take_found(earlier, edit leads) { 0 } else { gap + 1 }
@@ -142,11 +147,20 @@ fn Index.look_back(edit self, from: Int, edit leads: List<Placement>) {
   }
 }
 
-// Whether it has read at most that many pages and added to none, and each lead used up a miss.
-pub spec fn Index.has_only_read(self, before: Index, pages: Int, leads: Int) -> Bool {
+// Whether it has read at most that many pages and added to none, and each lead that was added to
+// those that it had was one of its misses.
+pub spec fn Index.has_only_read(
+  self,
+  before: Index,
+  pages: Int,
+  had: [Placement],
+  leads: [Placement],
+) -> Bool {
   @history.reads <= before.history.reads + pages
     and @history.progress() == before.history.progress()
-    and leads == before.misses.waiting() - @misses.waiting()
+    and leads.size - had.size == before.misses.waiting() - @misses.waiting()
+    and @misses.address_limit == before.misses.address_limit
+    and if are_below(had, @misses.address_limit) { are_below(leads, @misses.address_limit) }
 }
 
 // Whether it has added at most that many entries to the history, and read no page.

@@ -18,7 +18,13 @@ pub data Placement { address: Int, fingerprint: Fingerprint, id: CopyId }
 pub const bytes = window * 24
 
 // A ring with an entry for each write. Those that weren't misses have no copy.
-pub type Misses { ring: List<Placement>, next: Int = 0 }
+pub type Misses {
+  ring: List<Placement>,
+  next: Int = 0,
+  // It's above every address that has been noted, so it shows that a lead is on the device.
+  pub readonly address_limit: ProofOnly<Int> = proof_only(0),
+}
+  claim every miss in @ring { miss.id == no_copy or 0 <= miss.address < @address_limit }
   claim @ring.size == window and 0 <= @next < window
 
 pub fn Misses.new() -> Misses {
@@ -26,6 +32,9 @@ pub fn Misses.new() -> Misses {
 }
 
 pub fn Misses.note_miss(edit self, placement: Placement) {
+  proved require 0 <= placement.address < Int.max_value()
+
+  @address_limit = proof_only(max(@address_limit, placement.address + 1))
   @ring[@next] = placement
   @next = (@next + 1) % window
 }
@@ -38,10 +47,13 @@ pub fn Misses.note_hit(edit self) {
 // Moves the misses for which the page names another copy to `leads`, each with that copy. Returns
 // whether there were any.
 pub simd fn Misses.take_found(edit self, found_in: Page, edit leads: List<Placement>) -> Bool {
+  claim @address_limit == old @address_limit
+  claim if are_below(old leads, @address_limit) { are_below(leads, @address_limit) }
   claim leads.size + @waiting() == (old leads).size + (old self).waiting()
 
   before = leads.size
   for edit miss in @ring {
+    invariant if are_below(old leads, @address_limit) { are_below(leads, @address_limit) }
     invariant leads.size + @ring.count(each => each.id != no_copy) == before + (old self).waiting()
 
     if miss.id != no_copy and found_in.get(miss.fingerprint) is some(id) and id != miss.id {
@@ -58,4 +70,8 @@ pub spec fn Misses.waiting(self) -> Int {
   claim 0 <= result <= window
 
   @ring.count(each => each.id != no_copy)
+}
+
+pub spec fn are_below(leads: [Placement], limit: Int) -> Bool {
+  every lead in leads { 0 <= lead.address < limit }
 }

@@ -1,6 +1,7 @@
 // The pages of the history that are in memory, because they're being followed.
 
 import ./block { block_size }
+import ./counter { add_one }
 import ./fingerprint { Fingerprint }
 import ./mapping { CopyId }
 import ./page { Page }
@@ -25,6 +26,7 @@ pub type PageCache {
   claim @pages.size == @entries.size == @newest_first.size and @pages.size <= @capacity
   claim every place in @newest_first { place < @entries.size }
   claim every place in 0..@entries.size { @newest_first.count(each => each == place) == 1 }
+  claim every entry in @entries { entry.number < Int.max_value() }
   claim every method { @capacity == old @capacity }
 
 pub data Hit { number: Int, id: CopyId }
@@ -44,7 +46,7 @@ pub inline fn PageCache.touch(edit self, number: Int) -> Bool {
   for place in @newest_first {
     edit entry = @entries[place]
     if entry.number == number {
-      @clock += 1
+      add_one(edit @clock)
       entry.last_used = @clock
       return true
     }
@@ -55,14 +57,16 @@ pub inline fn PageCache.touch(edit self, number: Int) -> Bool {
 
 // Adds a page that isn't here. If there's no room, the one that was used longest ago goes.
 pub fn PageCache.insert(edit self, number: Int, page: Page) {
-  @clock += 1
+  proved require number < Int.max_value()
+
+  add_one(edit @clock)
   entry = Entry { number, last_used: @clock }
   var place = @entries.size
   if place < @capacity {
     @entries.push(entry)
     @pages.push(page)
   } else {
-    place = @entries.find_min_by(each => each.last_used) else panic("a full cache has pages")
+    place = @entries.find_min_by(each => each.last_used) else never
     @entries[place] = entry
     @pages[place] = page
     proof counts_add_up(@newest_first, place)
@@ -76,6 +80,8 @@ pub fn PageCache.insert(edit self, number: Int, page: Page) {
 // If several pages have the fingerprint, the newest is the likeliest to name a copy that's in use.
 // A run is followed forward, so it's usually in one of the first pages that are tried.
 pub inline fn PageCache.find(self, fingerprint: Fingerprint) -> Hit? {
+  claim if result is some(hit) { hit.number < Int.max_value() }
+
   for place in @newest_first {
     if @pages[place].get(fingerprint) is some(id) {
       return Hit { number: @entries[place].number, id }

@@ -1,17 +1,21 @@
 // Simulated storage: numbered blocks in memory, with a count of the work that's done on them.
 
 import ./block { block_size, zeros }
+import ./counter { add_one }
+
+// There's a block for each number that a copy can have.
+pub type BlockCount = Int where 0 <= it <= 1 << 32
 
 // The bytes end at the last block that has been written, with room set aside for the rest. A list
 // that grows gets huge pages, which a list of zeros doesn't, and they're far quicker to supply.
 pub type Storage {
   bytes: List<u8>,
-  pub readonly size: Size,
+  pub readonly size: BlockCount,
   pub readonly writes: Int = 0,
   pub readonly comparisons: Int = 0,
 } where bytes.size % block_size == 0
 
-pub fn Storage.new(size: Size) -> Storage {
+pub fn Storage.new(size: BlockCount) -> Storage {
   claim result.size == size
   claim every number in 0..size { result.block(number) == zeros }
 
@@ -39,7 +43,7 @@ pub fn Storage.write(edit self, number: Int, data: [u8]) {
     @bytes.extend(data)
   }
 
-  @writes += 1
+  add_one(edit @writes)
 }
 
 // Compares every byte of a stored block with the data, unless that's been done and they were equal.
@@ -49,7 +53,7 @@ pub fn Storage.holds(edit self, number: Int, data: [u8], was_equal: Bool = false
   claim result == (@block(number) == data) and @has_cost(old self, writes: 0, comparisons: 1)
   claim @size == old @size and @bytes == old @bytes
 
-  @comparisons += 1
+  add_one(edit @comparisons)
   was_equal or @block(number) == data
 }
 
@@ -60,7 +64,7 @@ pub fn Storage.are_equal(edit self, first: Int, second: Int) -> Bool {
   claim @has_cost(old self, writes: 0, comparisons: 1)
   claim @size == old @size and @bytes == old @bytes
 
-  @comparisons += 1
+  add_one(edit @comparisons)
   @block(first) == @block(second)
 }
 

@@ -59,6 +59,7 @@ pub inline fn Store.write(
   claim @differs_only_at(old self, address)
   claim @contents(address) == if result is none { (old self).contents(address) } else { data }
   claim @storage.differs_only_at(old @storage, @mapping.copies.get(address))
+  claim if result is some(id) { id == @mapping.copies.get(address) }
   claim @storage.has_cost(old @storage, writes: 1, comparisons: 2)
   claim if result is none {
     @mapping.used() == @mapping.capacity

@@ -9,23 +9,36 @@ pub type Successors {
   // Guessing stops until it would have been right, as a wrong guess costs a read.
   was_wrong: Bool = false,
 }
+  claim every method { @capacity() == (old self).capacity() }
 
 pub fn Successors.new(capacity: Capacity) -> Successors {
+  claim result.capacity() == capacity
+
   Successors { next: List.filled(capacity + 1, no_copy) }
 }
 
+// The highest number that a copy can have.
+pub fn Successors.capacity(self) -> Int { @next.size - 1 }
+
 pub fn Successors.note(edit self, id: CopyId, next: CopyId) {
+  require id <= @capacity()
+
   if id == no_copy { return }
   guessed = replace(edit @next[id], next)
   if guessed != no_copy { @was_wrong = guessed != next }
 }
 
 // This is for a copy that has new bytes.
-pub fn Successors.forget(edit self, id: CopyId) { @next[id] = no_copy }
+pub fn Successors.forget(edit self, id: CopyId) {
+  require id <= @capacity()
+
+  @next[id] = no_copy
+}
 
 // Guesses the copies that come after one, for as long as they could be shared. Returns how many it
 // guessed.
 pub fn Successors.guess(self, after: CopyId, mapping: Mapping, edit guesses: [CopyId]) -> Size {
+  require after <= @capacity(), mapping.capacity == @capacity()
   claim result <= guesses.size and every i in 0..result { mapping.can_share(guesses[i]) }
 
   if @was_wrong { return 0 }
