@@ -18,9 +18,11 @@
 6. The index never grows, and a write's work doesn't grow with what the device holds.
 7. When I write an old run again, its samples lead to the whole run, and not just to themselves.
    README.md says how far back and for how many writers.
+8. Writing the bytes that an address already holds never needs space, even if its count is full.
+9. A call that's refused for its size or its address changes nothing, and no call panics with a
+   write half done.
 
 ## Other rules that a user would notice
-- Writing the bytes that an address already holds never needs space, even if its count is full.
 - The blocks before an old run's first sample are stored before they're shared. So physical use can
   fall during a write, and full storage may refuse an old run that it has a copy of.
 - A freed copy is forgotten: writing its bytes again stores them again.
@@ -29,3 +31,4 @@
   copies are freed. The map's memory is freed when a whole stretch of addresses holds zeros.
 - The storage has at most 2^32 - 1 blocks. A size out of range, or one that the machine has no memory
   for, stops the program when the device is made.
+- The history has at most 2^32 pages, so an index of over 640 GiB reaches no further back.

@@ -35,9 +35,9 @@ That prints `42: 2 logical, 1 physical`. demo/main.stet is a longer example, whi
 | `usage()` | Reports logical and physical use, and the size of the index. |
 | `work()` | Counts the storage writes, comparisons and index reads that writing has cost. |
 
-A call fails with `:out_of_range` or `:partial_block` before it changes anything. `write` fails with
-`:no_space(n)` if the storage fills up after n of its blocks. That can happen on an overwrite too,
-if the old copy is shared.
+A call fails with `:partial_block`, or else `:out_of_range`, before it changes anything. `write`
+fails with `:no_space(n)` if the storage fills up after n of its blocks. That can happen on an
+overwrite too, if the old copy is shared.
 
 The storage is in memory, so it has to fit there, and it's gone when the device is. The map adds 4
 KiB for each stretch of 1,024 addresses that holds data, 8 bytes for each one that doesn't, and 5 to
@@ -49,9 +49,10 @@ a ring of pages on storage of its own. One fingerprint in 32 also stays in memor
 names its page. When a sample comes by again, that page and those after it are read as the run goes
 on. The blocks that came before the sample, if they're among the last 1,024, are then shared too.
 
-Each MiB of index reaches back over about 5.5 GiB of writes, and sets aside about 20 MiB of storage.
-Finding duplicates is a best effort. An old run with no sample in it or near it is stored again, as
-are some blocks when dozens of old runs are rewritten at once, or fewer with an index under 1 MiB.
+Each MiB of index reaches back over about 5.5 GiB of writes, or 4.5 GiB for 16 writers at once, and
+sets aside about 20 MiB of storage. Finding duplicates is a best effort. An old run with no sample
+in it or near it is stored again, as are some blocks when dozens of old runs are rewritten at once,
+or fewer with an index under 1 MiB.
 
 Writing one block costs at most one data write. It usually takes one comparison or none, and a page
 of the index is written or read once in some 300 blocks. The most that one block can set off is 34
@@ -87,16 +88,41 @@ These hold whatever the index says and whatever is guessed, so a fingerprint tha
 stale can't harm your data.
 - An address reads as what was last written there, or as zeros if it's new or was discarded.
 - A write or a discard changes no other address, even if the write fails partway.
-- A call is refused only if its blocks are partial or out of range, or if the storage is full. A
-  block of zeros is never refused for lack of space, and gets no copy.
+- A call fails with `:partial_block` exactly when its bytes aren't whole blocks, and otherwise with
+  `:out_of_range` exactly when they aren't all on the device. The device and a read's buffer are
+  then just as they were.
+- Only new bytes take space. A write raises the physical use by at most one for each block that's
+  neither zeros nor what its address already holds. Only such a block can fail with `:no_space`, and
+  only if the storage is full and the address has no copy to itself.
 - Each reference count is exact and never overflows, and a copy is free exactly when no address
-  refers to it.
-- The use that's reported is the number of addresses that have a copy, and of copies that have an
-  address.
+  refers to it. No copy in use is all zeros.
+- The use that's reported is the number of addresses that hold anything but zeros, and of copies
+  that have an address.
+- No call changes the size of the device, its storage or its index, and the index reports no more
+  than it was given. Its tables and its list of misses keep their lengths, and its cache and its
+  ring never have more pages than they were made for.
+- For each of its blocks, a write adds at most 1 data write, 1,026 comparisons, 34 page reads and 65
+  page writes to what `work()` reports.
+- `read`, `write` and `discard` always end, and never panic. The one exception is a write that takes
+  a counter of events to 2^63, which would take centuries.
+
+## Where the proofs stop
+- They assume that there's memory. If there's none for a new copy, a stretch of the map or a page of
+  the history, the program stops.
+- The limits on work are about what `work()` counts. They don't cover time, the comparisons with
+  wrong guesses, or the pause when a list of counts or of free copies doubles.
+- The index's size is proved by the lengths of its lists, and not in bytes of memory. A list that's
+  added to it later needs a claim of its own.
+- The sizes given to `Device(…)` are checked at run time, if the caller's aren't proved in range.
 
 ## What's only tested
-Finding duplicates, the index's fixed size and the limits on a write's work are tested. The tests
-include blocks with the same fingerprint, random steps against a plain list, and 8 GiB of builds in
-test/large.stet. tests/plain.tests is a plain version of the whole device, which has to give the
-same bytes, use and work. Some bounds and sums, mostly in the index, are checked at run time, so the
-proofs above are about calls that return.
+That duplicates are found is only tested: a device that shared nothing would meet all the claims on
+`write`. tests/old_runs.tests has old runs, and test/reach.stet has how far back they're found, for
+one writer and for 16. The tables of speeds and misses above were measured, and no test holds them.
+
+It's also only tested that `work()` counts all that it should, that the scan gives the same
+fingerprints as hashing one block does, and that the map frees its empty stretches.
+
+The tests include blocks with the same fingerprint, random steps against a plain list, the costliest
+writes in tests/work.tests, and 8 GiB of builds in test/large.stet. tests/plain.tests is a plain
+version of the whole device, which has to give the same bytes, use and work.
