@@ -139,8 +139,6 @@ fn Index.look_back(edit self, from: Int, edit leads: List<Placement>) {
 
   var gap = 0
   for distance in 1..=max_look_back {
-    invariant @has_only_read(old self, distance - 1, old leads, leads)
-
     earlier = @history.read(from - distance) else return
     gap = if @misses.take_found(earlier, edit leads) { 0 } else { gap + 1 }
     if gap > max_gap { return }

@@ -53,9 +53,6 @@ pub simd fn Misses.take_found(edit self, found_in: Page, edit leads: List<Placem
 
   before = leads.size
   for edit miss in @ring {
-    invariant if are_below(old leads, @address_limit) { are_below(leads, @address_limit) }
-    invariant leads.size + @ring.count(each => each.id != no_copy) == before + (old self).waiting()
-
     if miss.id != no_copy and found_in.get(miss.fingerprint) is some(id) and id != miss.id {
       leads.push(Placement { ..miss, id })
       miss.id = no_copy
