@@ -5,7 +5,7 @@ import ./bucket { Bucket, bucket_bytes }
 import ./fingerprint { Fingerprint }
 
 pub type HashTable { buckets: List<Bucket> } where buckets.size > 0
-  claim every pub method { @bytes() == (old self).bytes() }
+  claim every pub method { @buckets.size == (old @buckets).size }
 
 // Makes the largest table that fits in that many bytes.
 pub fn HashTable.new(bytes: Int) -> HashTable {
