@@ -78,3 +78,12 @@ test "an old run whose copies have been reused is stored again" {
   expect used(device) == (old_blocks + 1000, old_blocks + 500)
   expect holds(device, 1000, run(1_000_000, 500)) and holds(device, old_blocks, run(1001, 1000))
 }
+
+test "an old run is shared when the run that came after it has just been written again" {
+  var device = device_with_old_blocks(), address = old_blocks
+  for start in reverse 0..20 {
+    write_each(edit device, address, run(1 + start * 200, 200))
+    address += 200
+    expect used(device) == (address, old_blocks)
+  }
+}
