@@ -1,6 +1,7 @@
 // Blocks and devices for the tests.
 
 import ./dedup { Device, block_size }
+import ./tests/plain { fingerprint }
 
 // A block that's different for each number, and is all zeros for 0.
 pub fn numbered(number: Int) -> [u8; block_size] {
@@ -8,6 +9,9 @@ pub fn numbered(number: Int) -> [u8; block_size] {
   data.store_le64(number % 512 * 8, u64(number))
   data
 }
+
+// Whether the index keeps the numbered block as a sample.
+pub fn is_sample(number: Int) -> Bool { fingerprint(numbered(number)) % 32 == 0 }
 
 pub fn blocks(numbers: [Int]) -> List<u8> {
   var data = List<u8>()

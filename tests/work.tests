@@ -1,12 +1,9 @@
 // Sets up the writes that cost the most, to see that README.md's limits are reached and not passed.
 
 import dedup { Device, Work, min_index_bytes }
-import ../helpers { holds, numbered, run, write_each }
-import ./plain { fingerprint }
+import ../helpers { holds, is_sample, numbered, run, write_each }
 
 const old_blocks = 24_000
-
-fn is_sample(number: Int) -> Bool { fingerprint(numbered(number)) % 32 == 0 }
 
 // Writes over a window of old blocks that aren't samples, taken that far apart, and then a sample.
 // Returns the work for that last block.

@@ -1,0 +1,60 @@
+// A file that has a sample takes no more space when it's written again, whatever came in between.
+// Unlike the plain version, these tests know nothing of how the index searches, so they can't share
+// its mistakes.
+
+import dedup { Device, min_index_bytes }
+import random
+import ../helpers { blocks, holds, is_sample, run, used }
+
+// Its blocks' numbers, and where it was last written.
+data File { numbers: List<Int>, address: Int }
+
+type Server { device: Device, rng: random.Rng, files: List<File> = [], end: Int = 0 }
+
+// The files are several times what the recent table holds.
+fn Server.new(seed: Int, max_file_blocks: Int) -> Server {
+  var server = Server { device: Device(1 << 20, 20_000, min_index_bytes), rng: random.new(seed) }
+  var next_number = 1
+  while server.end < 12_000 {
+    numbers = run(next_number, 1 + server.rng.below(max_file_blocks))
+    next_number += numbers.size
+    if numbers.any(is_sample) {
+      address = server.append(numbers)
+      server.files.push(File { numbers, address })
+    }
+  }
+
+  server
+}
+
+// Writes blocks at new addresses, and returns the first.
+fn Server.append(edit self, numbers: [Int]) -> Int {
+  @device.write(@end, blocks(numbers))
+  @end += numbers.size
+  @end - numbers.size
+}
+
+fn Server.file_near(self, address: Int) -> Int {
+  @files.find_min_by(file => (file.address - address).abs()) else panic("there are files")
+}
+
+// Writes a file's blocks at new addresses, which has to take no space, and discards the old ones.
+fn Server.move(edit self, file: Int) {
+  File { numbers, address: old_address } = copy @files[file]
+  (logical, physical) = used(@device)
+  address = @append(numbers)
+  expect used(@device) == (logical + numbers.size, physical) and holds(@device, address, numbers)
+  @device.discard(old_address, numbers.size)
+  @files[file].address = address
+}
+
+test "files that are written again in any order" {
+  var server = Server(each(1, 2), each(100, 400))
+  for _ in 0..60 {
+    // These were written close together, so some of their pages are cached and some aren't.
+    address = server.files[server.rng.below(server.files.size)].address
+    for _ in 0..5 {
+      server.move(server.file_near(address - 500 + server.rng.below(1000)))
+    }
+  }
+}
