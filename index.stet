@@ -85,7 +85,10 @@ pub inline fn Index.find(
   // This comes first even if the sample is recent, since its neighbors may not be.
   if is_sample(fingerprint) and @samples.get(fingerprint) is some(slot) {
     number = @history.number_in(slot)
-    if @load(number, edit leads) { @look_back(number, edit leads) }
+    _ = @load(number, edit leads)
+
+    // A page that was already cached may have been read for another run, which starts elsewhere.
+    if number > 0 and @cache.start_search(number) { @look_back(number, edit leads) }
   }
 
   if @recent.get(fingerprint) is some(id) { return id }
@@ -100,7 +103,13 @@ pub inline fn Index.note_write(edit self, written: Placement, hint: CopyId) {
   claim @misses.address_limit <= max((old @misses).address_limit, written.address + 1)
   claim @has_only_recorded(old self, 1)
 
-  if written.id == hint { @misses.note_hit() } else { @misses.note_miss(written) }
+  if written.id == hint {
+    @misses.note_hit()
+  } else {
+    @misses.note_miss(written)
+    @cache.forget_searches()
+  }
+
   @record(written.fingerprint, written.id)
 }
 
@@ -117,14 +126,12 @@ pub inline fn Index.record(edit self, fingerprint: Fingerprint, id: CopyId) {
 // Has the page in the cache, if the history has it. Returns whether it had to be read.
 inline fn Index.load(edit self, number: Int, edit leads: List<Placement>) -> Bool {
   claim @has_only_read(old self, 1, old leads, leads)
-  claim if result { number >= 0 }
 
   not @cache.touch(number) and @read_into_cache(number, edit leads)
 }
 
 fn Index.read_into_cache(edit self, number: Int, edit leads: List<Placement>) -> Bool {
   claim @has_only_read(old self, 1, old leads, leads)
-  claim if result { number >= 0 }
 
   loaded = @history.read(number) else return false
   _ = @misses.take_found(loaded, edit leads)
@@ -139,8 +146,15 @@ fn Index.look_back(edit self, from: Int, edit leads: List<Placement>) {
 
   var gap = 0
   for distance in 1..=max_look_back {
-    earlier = @history.read(from - distance) else return
-    gap = if @misses.take_found(earlier, edit leads) { 0 } else { gap + 1 }
+    gap += 1
+
+    // Each miss was sought in the cached pages, when it was written or when they were read.
+    if not @cache.has(from - distance) {
+      if @misses.is_empty() { return }
+      earlier = @history.read(from - distance) else return
+      if @misses.take_found(earlier, edit leads) { gap = 0 }
+    }
+
     if gap > max_gap { return }
   }
 }

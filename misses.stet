@@ -44,6 +44,8 @@ pub fn Misses.note_hit(edit self) {
   @next = (@next + 1) % window
 }
 
+pub fn Misses.is_empty(self) -> Bool { @ring.all(each => each.id == no_copy) }
+
 // Moves the misses for which the page names another copy to `leads`, each with that copy. Returns
 // whether there were any.
 pub simd fn Misses.take_found(edit self, found_in: Page, edit leads: List<Placement>) -> Bool {

@@ -19,7 +19,8 @@ pub const max_pages = 64
 pub type PageCache {
   pages: List<Page>,
   entries: List<Entry> = [],
-  newest_first: List<u8> = [],  // The places, by falling page number.
+  newest_first: List<u8> = [],                          // The places, by falling page number.
+  is_searched: [Bool; max_pages] = [false; max_pages],  // By place. See `start_search`.
   capacity: Int where 0 < it <= max_pages,
   clock: Int = 0,
 }
@@ -41,19 +42,34 @@ pub fn PageCache.new(capacity: Size) -> PageCache {
 
 pub fn PageCache.bytes(self) -> Int { @capacity * entry_bytes }
 
-// Marks a page as just used. Returns false if it isn't here.
-pub inline fn PageCache.touch(edit self, number: Int) -> Bool {
+inline fn PageCache.place_of(self, number: Int) -> u8? {
+  claim if result is some(place) { place < @entries.size }
+
   for place in @newest_first {
-    edit entry = @entries[place]
-    if entry.number == number {
-      add_one(edit @clock)
-      entry.last_used = @clock
-      return true
-    }
+    if @entries[place].number == number { return place }
   }
 
-  false
+  none
 }
+
+pub fn PageCache.has(self, number: Int) -> Bool { @place_of(number) is not none }
+
+// Marks a page as just used. Returns false if it isn't here.
+pub inline fn PageCache.touch(edit self, number: Int) -> Bool {
+  place = @place_of(number) else return false
+  add_one(edit @clock)
+  @entries[place].last_used = @clock
+  true
+}
+
+// Notes that the pages before this one are being searched. Returns false if it isn't here, or if
+// that's been done since `forget_searches`.
+pub fn PageCache.start_search(edit self, number: Int) -> Bool {
+  place = @place_of(number) else return false
+  not replace(edit @is_searched[place], true)
+}
+
+pub inline fn PageCache.forget_searches(edit self) { @is_searched = [false; max_pages] }
 
 // Adds a page that isn't here. If there's no room, the one that was used longest ago goes.
 pub fn PageCache.insert(edit self, number: Int, page: Page) {
@@ -73,6 +89,7 @@ pub fn PageCache.insert(edit self, number: Int, page: Page) {
     @newest_first.retain(other => other != place)
   }
 
+  @is_searched[place] = false
   rank = @newest_first.partition_point(other => @entries[other].number > number)
   @newest_first.insert(rank, u8(place))
 }

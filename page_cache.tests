@@ -18,3 +18,13 @@ test "the page that was used longest ago makes way" {
   cache.insert(3, Page())
   expect cache.touch(1) and not cache.touch(2) and cache.touch(3)
 }
+
+test "a page is searched from once, until the searches are forgotten or its place is taken" {
+  var cache = PageCache(1)
+  cache.insert(1, Page())
+  expect cache.start_search(1) and not cache.start_search(1) and not cache.start_search(2)
+  cache.forget_searches()
+  expect cache.start_search(1)
+  cache.insert(2, Page())
+  expect cache.start_search(2)
+}

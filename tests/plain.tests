@@ -59,6 +59,7 @@ pub type PlainDevice {
   ring_size: Int,
   cached: List<Int> = [],  // The page that was used longest ago is first.
   cache_size: Int,
+  searched: List<Int> = [],  // The cached pages that were looked back from since the last miss.
   misses: List<Placement?>,  // A ring with an entry for each write, which is none for a hit.
   noted: Int = 0,
   pub readonly work: Work,
@@ -129,6 +130,7 @@ fn PlainDevice.write_block(edit self, address: Int, data: [u8]) -> Bool {
   id = @place(address, data, hint) else return false
   @misses[@noted % 1024] = if id == hint { none } else { Placement { address, print, id } }
   @noted += 1
+  if id != hint { @searched.clear() }
   @record(print, id)
   true
 }
@@ -182,13 +184,17 @@ fn PlainDevice.record(edit self, print: u64, id: Int) {
 fn PlainDevice.find(edit self, print: u64, edit leads: List<Placement>) -> Int? {
   if print % 32 == 0 and @samples.get(print) is some(slot) {
     number = @open_page() - (@open_page() - slot).floor_mod(@ring_size)
-    if @load(number, edit leads) { @look_back(number, edit leads) }
+    @load(number, edit leads)
+    if @cached.has(number) and not @searched.has(number) {
+      @searched.push(number)
+      @look_back(number, edit leads)
+    }
   }
 
   if @recent.get(print) is some(id) { return id }
   number = try @newest_cached(print)
-  _ = @load(number, edit leads)
-  _ = @load(number + 1, edit leads)
+  @load(number, edit leads)
+  @load(number + 1, edit leads)
   @pages[try @newest_cached(print)].get(print)
 }
 
@@ -196,19 +202,20 @@ fn PlainDevice.newest_cached(self, print: u64) -> Int? {
   @cached.filter(number => @pages[number].get(print) is not none).max()
 }
 
-fn PlainDevice.load(edit self, number: Int, edit leads: List<Placement>) -> Bool {
-  is_new = not @cached.has(number)
-  if is_new and @read_page(number, edit leads) is none { return false }
+fn PlainDevice.load(edit self, number: Int, edit leads: List<Placement>) {
+  if not @cached.has(number) and @read_page(number, edit leads) is none { return }
   @cached.retain(other => other != number)
   @cached.push(number)
   if @cached.size > @cache_size { @cached.remove(0) }
-  is_new
+  @searched.retain(other => @cached.has(other))
 }
 
 fn PlainDevice.look_back(edit self, from: Int, edit leads: List<Placement>) {
   var gap = 0
   for distance in 1..=32 {
-    found = @read_page(from - distance, edit leads) else return
+    if @misses.all(miss => miss is none) { return }
+    number = from - distance
+    found = not @cached.has(number) and (@read_page(number, edit leads) else return)
     gap = if found { 0 } else { gap + 1 }
     if gap > 3 { return }
   }
