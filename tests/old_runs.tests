@@ -2,7 +2,7 @@
 // their samples.
 
 import dedup { Device, min_index_bytes }
-import ../helpers { holds, run, used, write_each }
+import ../helpers { holds, is_sample, run, used, write_each }
 
 const old_blocks = 16_000
 
@@ -86,4 +86,13 @@ test "an old run is shared when the run that came after it has just been written
     address += 200
     expect used(device) == (address, old_blocks)
   }
+}
+
+test "a short run is shared when the recent table has only forgotten blocks at its end" {
+  var device = device_with_old_blocks()
+  write_each(edit device, old_blocks, run(old_blocks + 1, 1000))
+  short = run(14358, 20)
+  expect is_sample(short[0])
+  write_each(edit device, old_blocks + 1000, short)
+  expect used(device) == (old_blocks + 1000 + short.size, old_blocks + 1000)
 }
