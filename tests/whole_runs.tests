@@ -58,3 +58,10 @@ test "files that are written again in any order" {
     }
   }
 }
+
+test "short files, at the age when the recent table has forgotten some of their blocks" {
+  var server = Server(each(1, 2), 60)
+  for _ in 0..1500 {
+    server.move(server.file_near(server.end - 2500 - server.rng.below(3000)))
+  }
+}
