@@ -2,8 +2,9 @@
 //
 // Every block's fingerprint goes in a table of recent ones, and in the history on storage. One in
 // 32 is also a sample, which stays in memory far longer and says which page of the history it's in.
-// When a sample comes by again, its page is read, and that has the blocks that were written around
-// it. Each page that's of use has the next one read, so the run is followed to its end.
+// When a sample comes by again, its page and the next are read, and they have the blocks that were
+// written around it. Each page that's of use has the next one read, so the run is followed to its
+// end.
 
 import ./block { block_size }
 import ./bucket { entry_bytes }
@@ -89,6 +90,8 @@ pub inline fn Index.find(
 
     // A page that was already cached may have been read for another run, which starts elsewhere.
     if number > 0 and @cache.start_search(number) { @look_back(number, edit leads) }
+    if number < @history.writes() { _ = @load(number + 1, edit leads) }
+    return @recent.get(fingerprint) else @cache.find(fingerprint)?.id
   }
 
   if @recent.get(fingerprint) is some(id) { return id }

@@ -189,6 +189,9 @@ fn PlainDevice.find(edit self, print: u64, edit leads: List<Placement>) -> Int? 
       @searched.push(number)
       @look_back(number, edit leads)
     }
+
+    @load(number + 1, edit leads)
+    return @recent.get(print) else @pages[try @newest_cached(print)].get(print)
   }
 
   if @recent.get(print) is some(id) { return id }
