@@ -96,3 +96,15 @@ test "a short run is shared when the recent table has only forgotten blocks at i
   write_each(edit device, old_blocks + 1000, short)
   expect used(device) == (old_blocks + 1000 + short.size, old_blocks + 1000)
 }
+
+test "an old run that two writers write at once is shared" {
+  var device = device_with_old_blocks()
+  for i in 0..200 {
+    for writer in 0..2 {
+      write_each(edit device, old_blocks + writer * 200 + i, [1000 + i])
+    }
+  }
+
+  expect used(device) == (old_blocks + 400, old_blocks)
+  expect holds(device, old_blocks, run(1000, 200).repeat(2))
+}
