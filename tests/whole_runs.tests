@@ -65,3 +65,23 @@ test "short files, at the age when the recent table has forgotten some of their 
     server.move(server.file_near(server.end - 2500 - server.rng.below(3000)))
   }
 }
+
+test "files that several writers write at once, each at its own pace" {
+  var server = Server(each(1, 2), 200)
+  for _ in 0..150 {
+    numbers = server.files[server.rng.below(server.files.size)].numbers
+    (logical, physical) = used(server.device)
+    var done = List.filled(2 + server.rng.below(3), 0)
+    while done.any(count => count < numbers.size) {
+      writer = server.rng.below(done.size)
+      turn = numbers[done[writer]..].first_items(1 + server.rng.below(8))
+      server.device.write(server.end + writer * numbers.size + done[writer], blocks(turn))
+      done[writer] += turn.size
+    }
+
+    expect used(server.device) == (logical + done.sum(), physical)
+    expect holds(server.device, server.end, numbers.repeat(done.size))
+    server.device.discard(server.end, done.sum())
+    server.end += done.sum()
+  }
+}
