@@ -106,13 +106,9 @@ pub inline fn Index.note_write(edit self, written: Placement, hint: CopyId) {
   claim @misses.address_limit <= max((old @misses).address_limit, written.address + 1)
   claim @has_only_recorded(old self, 1)
 
-  if written.id == hint {
-    @misses.note_hit()
-  } else {
-    @misses.note_miss(written)
-    @cache.forget_searches()
-  }
-
+  is_miss = written.id != hint
+  @misses.note(written, is_miss)
+  if is_miss { @cache.forget_searches() }
   @record(written.fingerprint, written.id)
 }
 
@@ -163,7 +159,7 @@ fn Index.look_back(edit self, from: Int, edit leads: List<Placement>) {
 }
 
 // Whether it has read at most that many pages and added to none, and each lead that was added to
-// those that it had was one of its misses.
+// those that it had was one of its latest writes.
 pub spec fn Index.has_only_read(
   self,
   before: Index,

@@ -1,4 +1,4 @@
-// The latest writes that the index knew no copy for.
+// The latest writes. Those that the index knew no copy for are the misses.
 //
 // An old run isn't recognized until its first sample comes by, and by then the blocks before that
 // have been stored again. They're looked for in each page that's read, so that they can be shared
@@ -17,54 +17,73 @@ pub data Placement { address: Int, fingerprint: Fingerprint, id: CopyId }
 
 pub const bytes = window * 24
 
-// A ring with an entry for each write. Those that weren't misses have no copy.
+type Write { address: Int, fingerprint: Fingerprint, id: CopyId, is_miss: Bool }
+
+const no_write = Write { address: 0, fingerprint: 0, id: no_copy, is_miss: false }
+
+// A ring with an entry for each write, until it becomes a lead.
 pub type Misses {
-  ring: List<Placement>,
+  ring: List<Write>,
   next: Int = 0,
   // It's above every address that has been noted, so it shows that a lead is on the device.
   pub readonly address_limit: ProofOnly<Int> = proof_only(0),
 }
-  claim every miss in @ring { miss.id == no_copy or 0 <= miss.address < @address_limit }
+  claim every write in @ring { write.id == no_copy or 0 <= write.address < @address_limit }
   claim @ring.size == window and 0 <= @next < window
 
-pub fn Misses.new() -> Misses {
-  Misses { ring: List.filled(window, Placement { address: 0, fingerprint: 0, id: no_copy }) }
-}
+pub fn Misses.new() -> Misses { Misses { ring: List.filled(window, no_write) } }
 
-pub fn Misses.note_miss(edit self, placement: Placement) {
-  proved require 0 <= placement.address < Int.max_value()
+pub inline fn Misses.note(edit self, written: Placement, is_miss: Bool) {
+  proved require 0 <= written.address < Int.max_value()
 
-  @address_limit = proof_only(max(@address_limit, placement.address + 1))
-  @ring[@next] = placement
+  Placement { address, fingerprint, id } = written
+  @address_limit = proof_only(max(@address_limit, address + 1))
+  @ring[@next] = Write { address, fingerprint, id, is_miss }
   @next = (@next + 1) % window
 }
 
-pub fn Misses.note_hit(edit self) {
-  @ring[@next].id = no_copy
-  @next = (@next + 1) % window
-}
-
-pub fn Misses.is_empty(self) -> Bool { @ring.all(each => each.id == no_copy) }
+// Whether no miss is left to look for.
+pub fn Misses.is_empty(self) -> Bool { not @ring.any(each => each.is_miss) }
 
 // Moves the misses for which the page names another copy to `leads`, each with that copy. Returns
-// whether there were any.
-pub simd fn Misses.take_found(edit self, found_in: Page, edit leads: List<Placement>) -> Bool {
-  claim @address_limit == old @address_limit
-  claim if are_below(old leads, @address_limit) { are_below(leads, @address_limit) }
-  claim leads.size + @waiting() == (old leads).size + (old self).waiting()
+// whether there were any. If so, it does the same for the other writes, since a miss's copy is only
+// freed once those that have shared it since are moved too.
+pub fn Misses.take_found(edit self, found_in: Page, edit leads: List<Placement>) -> Bool {
+  claim @has_only_moved(old self, old leads, leads)
 
   before = leads.size
-  for edit miss in @ring {
-    if miss.id != no_copy and found_in.get(miss.fingerprint) is some(id) and id != miss.id {
-      leads.push(Placement { ..miss, id })
-      miss.id = no_copy
-    }
-  }
-
-  leads.size > before
+  @take_kind(true, found_in, edit leads)
+  if leads.size == before { return false }
+  @take_kind(false, found_in, edit leads)
+  true
 }
 
-// How many misses could still become leads.
+// Does that for just the misses, or just the other writes.
+simd fn Misses.take_kind(edit self, is_miss: Bool, found_in: Page, edit leads: List<Placement>) {
+  claim @has_only_moved(old self, old leads, leads)
+
+  for edit write in @ring {
+    if write.is_miss != is_miss or write.id == no_copy { continue }
+    if found_in.get(write.fingerprint) is some(id) and id != write.id {
+      leads.push(Placement { address: write.address, fingerprint: write.fingerprint, id })
+      write = no_write
+    }
+  }
+}
+
+// Whether each lead that was added to those that it had is a write that has left the ring.
+pub spec fn Misses.has_only_moved(
+  self,
+  before: Misses,
+  had: [Placement],
+  leads: [Placement],
+) -> Bool {
+  @address_limit == before.address_limit
+    and leads.size + @waiting() == had.size + before.waiting()
+    and if are_below(had, @address_limit) { are_below(leads, @address_limit) }
+}
+
+// How many writes could still become leads.
 pub spec fn Misses.waiting(self) -> Int {
   claim 0 <= result <= window
 

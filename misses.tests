@@ -6,7 +6,7 @@ fn page_with(fingerprint: Fingerprint, id: CopyId) -> Page {
 
 test "a miss becomes a lead once, and only to another copy" {
   var misses = Misses(), leads = List<Placement>()
-  misses.note_miss(Placement { address: 7, fingerprint: 5, id: 9 })
+  misses.note(Placement { address: 7, fingerprint: 5, id: 9 }, is_miss: true)
   expect not misses.take_found(page_with(5, 9), edit leads)
   expect not misses.take_found(page_with(0, 2), edit leads)
   expect misses.take_found(page_with(5, 2), edit leads)
@@ -16,8 +16,20 @@ test "a miss becomes a lead once, and only to another copy" {
 
 test "a miss is forgotten after a window of writes" {
   var misses = Misses(), leads = List<Placement>()
-  misses.note_miss(Placement { address: 7, fingerprint: 5, id: 9 })
+  misses.note(Placement { address: 7, fingerprint: 5, id: 9 }, is_miss: true)
   later = each(window - 1, window)
-  for _ in 0..later { misses.note_hit() }
+  for _ in 0..later {
+    misses.note(Placement { address: 8, fingerprint: 6, id: 3 }, is_miss: false)
+  }
+
   expect misses.take_found(page_with(5, 2), edit leads) == (later < window)
+}
+
+test "a write that shared a copy only becomes a lead along with a miss" {
+  var misses = Misses(), leads = List<Placement>()
+  is_miss = each(true, false)
+  misses.note(Placement { address: 7, fingerprint: 5, id: 9 }, is_miss)
+  misses.note(Placement { address: 8, fingerprint: 5, id: 9 }, is_miss: false)
+  expect misses.take_found(page_with(5, 2), edit leads) == is_miss
+  expect leads.size == if is_miss { 2 } else { 0 }
 }

@@ -90,8 +90,8 @@ pub inline fn Store.write(
   id
 }
 
-// Moves an address from a copy of its own to the hinted one, if that has the same bytes and its
-// count isn't full. Returns whether it did, and so freed a copy.
+// Moves an address from its copy to the hinted one, if that has the same bytes and its count isn't
+// full. Returns whether it did.
 pub fn Store.merge(edit self, address: Int, hint: CopyId) -> Bool {
   require 0 <= address < @size()
   claim @differs_only_at(old self, address) and @contents(address) == (old self).contents(address)
@@ -99,7 +99,7 @@ pub fn Store.merge(edit self, address: Int, hint: CopyId) -> Bool {
   claim @storage.has_cost(old @storage, writes: 0, comparisons: 1)
 
   own = @mapping.copies.get(address)
-  if hint == own or not @mapping.is_sole_owner(address) { return false }
+  if hint == own or own == no_copy { return false }
   if not (@mapping.can_share(hint) and @storage.are_equal(own, hint)) { return false }
   @mapping.point(address, hint)
   true

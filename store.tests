@@ -43,6 +43,14 @@ test "a merge frees a copy only if the bytes are the same" {
     and store.mapping.used() == 2
 }
 
+test "a merge moves one address of a shared copy, and the last to go frees it" {
+  var store = Store(4, 2)
+  for address, hint in [no_copy, no_copy, 2] { _ = store.write(address, filled(1), hint) }
+  expect store.merge(1, 1) and store.mapping.used() == 2
+  expect store.merge(2, 1) and store.mapping.used() == 1
+  expect not store.merge(3, 1)
+}
+
 type Few = u8 where it < 5
 type Step = write(Few, Few, Few) | clear(Few) | merge(Few, Few)
 

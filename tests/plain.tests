@@ -46,7 +46,7 @@ fn Table.put(edit self, print: u64, value: Int) {
   entries.truncate(16)
 }
 
-data Placement { address: Int, print: u64, id: Int }
+data Placement { address: Int, print: u64, id: Int, is_miss: Bool }
 
 pub type PlainDevice {
   copies: List<Int>,
@@ -60,7 +60,7 @@ pub type PlainDevice {
   cached: List<Int> = [],  // The page that was used longest ago is first.
   cache_size: Int,
   searched: List<Int> = [],  // The cached pages that were looked back from since the last miss.
-  misses: List<Placement?>,  // A ring with an entry for each write, which is none for a hit.
+  latest: List<Placement?>,  // A ring with an entry for each write, until it becomes a lead.
   noted: Int = 0,
   pub readonly work: Work,
 }
@@ -78,7 +78,7 @@ pub fn PlainDevice.new(logical_blocks: Int, physical_blocks: Int, index_bytes: I
     pages: [new_page()],
     ring_size: table_bytes / 8 * 32 / 320,
     cache_size,
-    misses: List.filled(1024, none),
+    latest: List.filled(1024, none),
     work: Work { data_writes: 0, comparisons: 0, index_writes: 0, index_reads: 0 },
   }
 }
@@ -121,14 +121,14 @@ fn PlainDevice.write_block(edit self, address: Int, data: [u8]) -> Bool {
   hint = @find(print, edit leads) else 0
   for lead in leads {
     own = @copies[lead.address]
-    if lead.id != own and @references[own] == 1 and @can_share(lead.id, copy @stored[own]) {
+    if lead.id != own and own != 0 and @can_share(lead.id, copy @stored[own]) {
       @point(lead.address, lead.id)
       @record(lead.print, lead.id)
     }
   }
 
   id = @place(address, data, hint) else return false
-  @misses[@noted % 1024] = if id == hint { none } else { Placement { address, print, id } }
+  @latest[@noted % 1024] = Placement { address, print, id, is_miss: id != hint }
   @noted += 1
   if id != hint { @searched.clear() }
   @record(print, id)
@@ -216,7 +216,7 @@ fn PlainDevice.load(edit self, number: Int, edit leads: List<Placement>) {
 fn PlainDevice.look_back(edit self, from: Int, edit leads: List<Placement>) {
   var gap = 0
   for distance in 1..=32 {
-    if @misses.all(miss => miss is none) { return }
+    if not @latest.any(write => write?.is_miss == true) { return }
     number = from - distance
     found = not @cached.has(number) and (@read_page(number, edit leads) else return)
     gap = if found { 0 } else { gap + 1 }
@@ -229,13 +229,18 @@ fn PlainDevice.read_page(edit self, number: Int, edit leads: List<Placement>) ->
   if not max(0, @open_page() - @ring_size) <= number < @open_page() { return none }
   @work.index_reads += 1
   before = leads.size
-  for at in 0..1024 {
-    miss = @misses[at] else continue
-    if @pages[number].get(miss.print) is some(id) and id != miss.id {
-      leads.push(Placement { ..miss, id })
-      @misses[at] = none
+  for is_miss in [true, false] {
+    for at in 0..1024 {
+      write = @latest[at] else continue
+      if write.is_miss != is_miss { continue }
+      if @pages[number].get(write.print) is some(id) and id != write.id {
+        leads.push(Placement { ..write, id })
+        @latest[at] = none
+      }
     }
+
+    if leads.size == before { return false }
   }
 
-  leads.size > before
+  true
 }
