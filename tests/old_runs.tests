@@ -108,3 +108,14 @@ test "an old run that two writers write at once is shared" {
   expect used(device) == (old_blocks + 400, old_blocks)
   expect holds(device, old_blocks, run(1000, 200).repeat(2))
 }
+
+test "an old run is shared after a piece of it was stored again, and then discarded or overwritten" {
+  var device = device_with_old_blocks()
+  piece = run(1150, 10).filter(number => not is_sample(number))
+  write_each(edit device, old_blocks, piece)
+  write_each(edit device, old_blocks, each(List.filled(10, 0), run(1_000_000, 10)))
+
+  (logical, physical) = used(device)
+  write_each(edit device, old_blocks + 10, run(1000, 200))
+  expect used(device) == (logical + 200, physical)
+}
