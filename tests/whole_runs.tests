@@ -85,3 +85,26 @@ test "files that several writers write at once, each at its own pace" {
     server.end += done.sum()
   }
 }
+
+test "files whose pieces have been in temporary files, which were discarded or overwritten" {
+  var server = Server(each(1, 2), 200)
+  for _ in 0..400 {
+    file = server.rng.below(server.files.size)
+
+    // A sample only leads to where it was last written, so each file keeps one to itself.
+    numbers = server.files[file].numbers
+    samples = run(0, numbers.size).filter(at => is_sample(numbers[at]))
+    kept = samples[samples.size / 2]
+    side = if server.rng.below(2) == 0 { numbers[..kept] } else { numbers[kept + 1..] }
+    piece = side[server.rng.below(side.size + 1)..].first_items(1 + server.rng.below(40))
+
+    address = server.append(piece)
+    if server.rng.below(2) == 0 {
+      server.device.discard(address, piece.size)
+    } else {
+      server.device.write(address, blocks(run(1_000_000 + address, piece.size)))
+    }
+
+    server.move(if server.rng.below(2) == 0 { file } else { server.rng.below(server.files.size) })
+  }
+}
