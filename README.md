@@ -40,8 +40,8 @@ fails with `:no_space(n)` if the storage fills up after n of its blocks. That ca
 overwrite too, if the old copy is shared.
 
 The storage is in memory, so it has to fit there, and it's gone when the device is. The map adds 4
-KiB for each stretch of 1,024 addresses that holds data, 8 bytes for each one that doesn't, and 5 to
-9 bytes for each physical block that has been used. A device has one owner, and no locks.
+KiB for each stretch of 1,024 addresses that holds data, 8 bytes for each one that doesn't, and 7 to
+11 bytes for each physical block that has been used. A device has one owner, and no locks.
 
 ## How duplicates are found
 The index keeps recent fingerprints in a table, and all of them, in the order they were written, in

@@ -13,6 +13,7 @@ import ./fingerprint { Fingerprint }
 import ./gather { gather }
 import ./index { Index }
 import ./mapping { CopyId, no_copy }
+import ./marks { Marks }
 import ./misses { Placement }
 import ./scan { Scan, max_blocks }
 import ./store { Store }
@@ -38,7 +39,8 @@ pub const default_index_bytes = 4 << 20
 const unguessed_blocks = 4
 
 // It's unique so that a slip can't copy the whole storage.
-pub unique type Device { store: Store, index: Index, successors: Successors }
+pub unique type Device { store: Store, index: Index, marks: Marks, successors: Successors }
+  claim @marks.capacity() == @store.mapping.capacity
   claim @successors.capacity() == @store.mapping.capacity
   claim @index.misses.address_limit <= @store.size()
 
@@ -86,6 +88,7 @@ pub fn Device.new(
   Device {
     store: Store(logical_blocks, physical_blocks),
     index: Index(index_bytes),
+    marks: Marks(physical_blocks),
     successors: Successors(physical_blocks),
   }
 }
@@ -328,11 +331,18 @@ inline fn Device.write_block(
   }
 
   var leads = List<Placement>()
-  hint = @index.find(print, edit leads) else no_copy
+  hint = @index.find(print, edit leads, (sought, named) => {
+    @store.mapping.can_share(named) and @marks.matches(sought, named)
+  }) else no_copy
+
   if not leads.is_empty() { @follow(leads) }
   id = @store.write(address, data, hint, equal_to) else return false
   @index.note_write(Placement { address, fingerprint: print, id }, hint)
-  if id != hint { @successors.forget(id) }
+  if id != hint {
+    @marks.note(print, id)
+    @successors.forget(id)
+  }
+
   @successors.note(@copy_before(address), id)
   true
 }

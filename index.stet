@@ -74,30 +74,46 @@ pub inline fn Index.prefetch(self, fingerprint: Fingerprint) {
   if is_sample(fingerprint) { @samples.prefetch(fingerprint) }
 }
 
-// Returns the copy that a block with this fingerprint last had, which may since have been freed or
-// reused. If pages are read on the way, `leads` gets the copies that they name for recent misses.
+// Returns the latest copy that a block with this fingerprint had, among those that are usable. An
+// entry whose copy has been freed, reused or filled is passed over, so that it can't hide another.
+// If pages are read on the way, `leads` gets the copies that they name for recent misses.
 pub inline fn Index.find(
   edit self,
   fingerprint: Fingerprint,
   edit leads: List<Placement>,
+  is_usable: pure fn(Fingerprint, CopyId) -> Bool,
 ) -> CopyId? {
   claim @has_only_read(old self, max_look_back + 2, old leads, leads)
+  claim if result is some(id) { is_usable(fingerprint, id) }
 
   // This comes first even if the sample is recent, since its neighbors may not be.
   if is_sample(fingerprint) and @samples.get(fingerprint) is some(slot) {
     number = @history.number_in(slot)
-    _ = @load(number, edit leads)
+    _ = @load(number, edit leads, is_usable)
 
     // A page that was already cached may have been read for another run, which starts elsewhere.
-    if number > 0 and @cache.start_search(number) { @look_back(number, edit leads) }
-    if number < @history.writes() { _ = @load(number + 1, edit leads) }
-    return @recent.get(fingerprint) else @cache.find(fingerprint)?.id
+    if number > 0 and @cache.start_search(number) { @look_back(number, edit leads, is_usable) }
+    if number < @history.writes() { _ = @load(number + 1, edit leads, is_usable) }
+    return @find_recent(fingerprint, is_usable) else @cache.find(fingerprint, is_usable)?.id
   }
 
-  if @recent.get(fingerprint) is some(id) { return id }
-  hit = try @cache.find(fingerprint)
+  if @find_recent(fingerprint, is_usable) is some(id) { return id }
+  hit = try @cache.find(fingerprint, is_usable)
   _ = @cache.touch(hit.number)
-  if @load(hit.number + 1, edit leads) { @cache.find(fingerprint)?.id } else { hit.id }
+  if @load(hit.number + 1, edit leads, is_usable) {
+    @cache.find(fingerprint, is_usable)?.id
+  } else {
+    hit.id
+  }
+}
+
+inline fn Index.find_recent(
+  self,
+  fingerprint: Fingerprint,
+  is_usable: pure fn(Fingerprint, CopyId) -> Bool,
+) -> CopyId? {
+  id = try @recent.get(fingerprint)
+  if is_usable(fingerprint, id) { id } else { none }
 }
 
 // Notes a write, and the hint that `find` gave for it.
@@ -123,23 +139,38 @@ pub inline fn Index.record(edit self, fingerprint: Fingerprint, id: CopyId) {
 }
 
 // Has the page in the cache, if the history has it. Returns whether it had to be read.
-inline fn Index.load(edit self, number: Int, edit leads: List<Placement>) -> Bool {
+inline fn Index.load(
+  edit self,
+  number: Int,
+  edit leads: List<Placement>,
+  is_usable: pure fn(Fingerprint, CopyId) -> Bool,
+) -> Bool {
   claim @has_only_read(old self, 1, old leads, leads)
 
-  not @cache.touch(number) and @read_into_cache(number, edit leads)
+  not @cache.touch(number) and @read_into_cache(number, edit leads, is_usable)
 }
 
-fn Index.read_into_cache(edit self, number: Int, edit leads: List<Placement>) -> Bool {
+fn Index.read_into_cache(
+  edit self,
+  number: Int,
+  edit leads: List<Placement>,
+  is_usable: pure fn(Fingerprint, CopyId) -> Bool,
+) -> Bool {
   claim @has_only_read(old self, 1, old leads, leads)
 
   loaded = @history.read(number) else return false
-  _ = @misses.take_found(loaded, edit leads)
+  _ = @misses.take_found(loaded, edit leads, is_usable)
   @cache.insert(number, loaded)
   true
 }
 
 // Looks for the start of a run in the pages before the one that it was recognized in.
-fn Index.look_back(edit self, from: Int, edit leads: List<Placement>) {
+fn Index.look_back(
+  edit self,
+  from: Int,
+  edit leads: List<Placement>,
+  is_usable: pure fn(Fingerprint, CopyId) -> Bool,
+) {
   require from >= 0
   claim @has_only_read(old self, max_look_back, old leads, leads)
 
@@ -151,7 +182,7 @@ fn Index.look_back(edit self, from: Int, edit leads: List<Placement>) {
     if not @cache.has(from - distance) {
       if @misses.is_empty() { return }
       earlier = @history.read(from - distance) else return
-      if @misses.take_found(earlier, edit leads) { gap = 0 }
+      if @misses.take_found(earlier, edit leads, is_usable) { gap = 0 }
     }
 
     if gap > max_gap { return }

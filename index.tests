@@ -4,7 +4,7 @@ fn print_of(n: Int) -> Fingerprint { splitmix.mix(u64(n)) }
 
 fn find(edit index: Index, n: Int) -> CopyId? {
   var leads = List<Placement>()
-  index.find(print_of(n), edit leads)
+  index.find(print_of(n), edit leads, (_, _) => true)
 }
 
 // Block n is in copy n.

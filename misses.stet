@@ -48,23 +48,35 @@ pub fn Misses.is_empty(self) -> Bool { not @ring.any(each => each.is_miss) }
 // Moves the misses for which the page names another copy to `leads`, each with that copy. Returns
 // whether there were any. If so, it does the same for the other writes, since a miss's copy is only
 // freed once those that have shared it since are moved too.
-pub fn Misses.take_found(edit self, found_in: Page, edit leads: List<Placement>) -> Bool {
+pub fn Misses.take_found(
+  edit self,
+  found_in: Page,
+  edit leads: List<Placement>,
+  is_usable: pure fn(Fingerprint, CopyId) -> Bool,
+) -> Bool {
   claim @has_only_moved(old self, old leads, leads)
 
   before = leads.size
-  @take_kind(true, found_in, edit leads)
+  @take_kind(true, found_in, edit leads, is_usable)
   if leads.size == before { return false }
-  @take_kind(false, found_in, edit leads)
+  @take_kind(false, found_in, edit leads, is_usable)
   true
 }
 
 // Does that for just the misses, or just the other writes.
-simd fn Misses.take_kind(edit self, is_miss: Bool, found_in: Page, edit leads: List<Placement>) {
+simd fn Misses.take_kind(
+  edit self,
+  is_miss: Bool,
+  found_in: Page,
+  edit leads: List<Placement>,
+  is_usable: pure fn(Fingerprint, CopyId) -> Bool,
+) {
   claim @has_only_moved(old self, old leads, leads)
 
   for edit write in @ring {
     if write.is_miss != is_miss or write.id == no_copy { continue }
-    if found_in.get(write.fingerprint) is some(id) and id != write.id {
+    id = found_in.get(write.fingerprint) else continue
+    if id != write.id and is_usable(write.fingerprint, id) {
       leads.push(Placement { address: write.address, fingerprint: write.fingerprint, id })
       write = no_write
     }

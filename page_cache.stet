@@ -94,13 +94,19 @@ pub fn PageCache.insert(edit self, number: Int, page: Page) {
   @newest_first.insert(rank, u8(place))
 }
 
-// If several pages have the fingerprint, the newest is the likeliest to name a copy that's in use.
-// A run is followed forward, so it's usually in one of the first pages that are tried.
-pub inline fn PageCache.find(self, fingerprint: Fingerprint) -> Hit? {
-  claim if result is some(hit) { hit.number < Int.max_value() }
+// Finds the newest page that names a usable copy. A run is followed forward, so that's usually one
+// of the first pages that are tried.
+pub inline fn PageCache.find(
+  self,
+  fingerprint: Fingerprint,
+  is_usable: pure fn(Fingerprint, CopyId) -> Bool,
+) -> Hit? {
+  claim if result is some(hit) {
+    hit.number < Int.max_value() and is_usable(fingerprint, hit.id)
+  }
 
   for place in @newest_first {
-    if @pages[place].get(fingerprint) is some(id) {
+    if @pages[place].get(fingerprint) is some(id) and is_usable(fingerprint, id) {
       return Hit { number: @entries[place].number, id }
     }
   }

@@ -4,10 +4,12 @@ fn page_with(fingerprint: Fingerprint, id: CopyId) -> Page {
   made
 }
 
-test "the newest page answers, whatever order they came in" {
+test "the newest page with a usable copy answers, whatever order they came in" {
   var cache = PageCache(3)
   for number in [4, 9, 6] { cache.insert(number, page_with(1, u32(number * 10))) }
-  expect cache.find(1) == Hit { number: 9, id: 90 } and cache.find(2) is none
+  expect cache.find(1, (_, _) => true) == Hit { number: 9, id: 90 }
+  expect cache.find(1, (_, id) => id != 90) == Hit { number: 6, id: 60 }
+  expect cache.find(2, (_, _) => true) is none
 }
 
 test "the page that was used longest ago makes way" {

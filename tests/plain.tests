@@ -52,6 +52,7 @@ pub type PlainDevice {
   copies: List<Int>,
   references: List<Int>,
   stored: List<List<u8>>,
+  prints: List<u64>,  // By copy.
   free: List<Int>,
   recent: Table,
   samples: Table,
@@ -72,6 +73,7 @@ pub fn PlainDevice.new(logical_blocks: Int, physical_blocks: Int, index_bytes: I
     copies: List.filled(logical_blocks, 0),
     references: List.filled(physical_blocks + 1, 0),
     stored: [List.filled(4096, u8(0))] + List.filled(physical_blocks, List<u8>()),
+    prints: List.filled(physical_blocks + 1, u64(0)),
     free: List.filled_by(physical_blocks, i => physical_blocks - i),
     recent: new_table(table_bytes / 128),
     samples: new_table(table_bytes / 128),
@@ -128,6 +130,7 @@ fn PlainDevice.write_block(edit self, address: Int, data: [u8]) -> Bool {
   }
 
   id = @place(address, data, hint) else return false
+  @prints[id] = print
   @latest[@noted % 1024] = Placement { address, print, id, is_miss: id != hint }
   @noted += 1
   if id != hint { @searched.clear() }
@@ -191,18 +194,23 @@ fn PlainDevice.find(edit self, print: u64, edit leads: List<Placement>) -> Int? 
     }
 
     @load(number + 1, edit leads)
-    return @recent.get(print) else @pages[try @newest_cached(print)].get(print)
+    return @usable(@recent, print) else @usable(@pages[try @newest_cached(print)], print)
   }
 
-  if @recent.get(print) is some(id) { return id }
+  if @usable(@recent, print) is some(id) { return id }
   number = try @newest_cached(print)
   @load(number, edit leads)
   @load(number + 1, edit leads)
-  @pages[try @newest_cached(print)].get(print)
+  @usable(@pages[try @newest_cached(print)], print)
+}
+
+fn PlainDevice.usable(self, entries: Table, print: u64) -> Int? {
+  id = try entries.get(print)
+  if 0 < @references[id] < 255 and @prints[id] >> 48 == print >> 48 { id } else { none }
 }
 
 fn PlainDevice.newest_cached(self, print: u64) -> Int? {
-  @cached.filter(number => @pages[number].get(print) is not none).max()
+  @cached.filter(number => @usable(@pages[number], print) is not none).max()
 }
 
 fn PlainDevice.load(edit self, number: Int, edit leads: List<Placement>) {
@@ -233,7 +241,7 @@ fn PlainDevice.read_page(edit self, number: Int, edit leads: List<Placement>) ->
     for at in 0..1024 {
       write = @latest[at] else continue
       if write.is_miss != is_miss { continue }
-      if @pages[number].get(write.print) is some(id) and id != write.id {
+      if @usable(@pages[number], write.print) is some(id) and id != write.id {
         leads.push(Placement { ..write, id })
         @latest[at] = none
       }
