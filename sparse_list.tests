@@ -18,3 +18,8 @@ test "it holds what a plain list does, and only has chunks for that" (steps: Lis
     }
   }
 }
+
+test "an empty chunk is skipped in one step" {
+  sparse = SparseList(chunk_size + 5)
+  expect sparse.skip_zeros(1) == chunk_size and sparse.skip_zeros(chunk_size) == sparse.size
+}
