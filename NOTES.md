@@ -6,6 +6,16 @@
   flush and no reopening.
 - **Does a block of written zeros count as logical use?** It doesn't here: it's the same as a block
   that was never written.
+- **Should full storage take an old run that it has a copy of?** It usually refuses one with
+  `:no_space`, since the blocks before the first sample are stored before they're shared. It could
+  look ahead for a sample in the same call, which wouldn't help calls of a few blocks.
+- **Will over 32 jobs rewrite old runs at once?** The cache has at most 64 pages, however large the
+  index is, so 64 writers miss 23% to 30%. With 240 pages, the default index misses 0.1%, but a new
+  block takes a fifth longer to write, and the tables have less room.
+- **Should a copy be shared again once its full count has fallen?** The index moves on to the fresh
+  copy, and the two aren't merged. One block at 25,500 addresses, discarded and written at random,
+  comes to about 600 copies where 100 would do, and full storage can refuse it. Going back would
+  take a list of each block's copies.
 
 ## Rules that must always hold
 1. I read back what I last wrote at an address, and zeros if I wrote nothing there.
@@ -17,16 +27,15 @@
    reported is the real use.
 6. The index never grows, and a write's work doesn't grow with what the device holds.
 7. When I write an old run again, its samples lead to the whole run, and not just to themselves.
-   README.md says how far back and for how many writers.
+   README.md says how far back, for how many writers, and what may be missed.
 8. Writing the bytes that an address already holds never needs space, even if its count is full.
 9. A call that's refused for its size or its address changes nothing, and no call panics with a
    write half done.
 
 ## Other rules that a user would notice
 - The blocks before an old run's first sample are stored before they're shared. So physical use can
-  fall during a write, and full storage may refuse an old run that it has a copy of.
+  fall during a write.
 - A freed copy is forgotten: writing its bytes again stores them again.
-- Copies that were made because a count was full aren't merged when their counts fall.
 - Memory for the storage is taken as it's first written, up to 2 MiB at a time, and is kept when
   copies are freed. The map's memory is freed when a whole stretch of addresses holds zeros.
 - The storage has at most 2^32 - 1 blocks. A size out of range, or one that the machine has no memory

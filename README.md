@@ -47,16 +47,22 @@ KiB for each stretch of 1,024 addresses that holds data, 8 bytes for each one th
 The index keeps recent fingerprints in a table, and all of them, in the order they were written, in
 a ring of pages on storage of its own. One fingerprint in 32 also stays in memory as a sample that
 names its page. When a sample comes by again, that page and those after it are read as the run goes
-on. The blocks that came before the sample, if they're among the last 1,024, are then shared too.
+on. The blocks that came before the sample are then shared too, if they're among the last 1,024 that
+anyone wrote. Each copy has 16 bits of its fingerprint, so an entry that's out of date is passed over.
 
-Each MiB of index reaches back over about 5.5 GiB of writes, or 4.5 GiB for 16 writers at once, and
-sets aside about 20 MiB of storage. Finding duplicates is a best effort. An old run with no sample
-in it or near it is stored again, as are some blocks when dozens of old runs are rewritten at once,
-or fewer with an index under 1 MiB.
+An index of 1 MiB reaches back over about 5.5 GiB of writes, or 4.5 GiB for 16 writers at once, and
+a larger one reaches further. Each MiB sets aside up to 26 MiB of storage.
 
-Writing one block costs at most one data write. It usually takes one comparison or none, and a page
-of the index is written or read once in some 300 blocks. The most that one block can set off is 34
-page reads, 65 page writes and 1,026 comparisons, however much the device holds.
+Finding duplicates is a best effort. These may be stored again:
+- An old run with no sample of its own. A sample only leads to where it was last written.
+- A piece of a run that has no sample, and was written pages apart from the rest.
+- Some blocks when many old runs are rewritten at once: about 1% if 16 writers have runs of 200
+  blocks, and far more with over 32 writers, or fewer with an index under 1 MiB.
+
+Writing one block costs at most one data write. It usually takes one comparison or none. A page of
+the index is written once in some 300 blocks, and read as often in a long run. Short runs among new
+blocks can take a read for every 10 blocks or so. The most that one block can set off is 34 page
+reads, 65 page writes and 1,026 comparisons, however much the device holds.
 
 ## Speed
 Most of the time goes on fetching stored blocks from memory, so calls of several blocks are quickest.
@@ -65,8 +71,8 @@ at once, as it hashes them. The index still decides what's shared. A wrong guess
 comparison, on top of those above, and `work()` leaves it out.
 
 bench/day.stet is a build server's day, which writes 32 GiB in calls of 1 to 32 blocks and reads a
-quarter of it back. The device takes 3.5 s for that on one core, which is 0.36 µs to write a block
-and 0.24 µs to read one. The program's peak is 2,436 MiB, of which 2,348 MiB is the data.
+quarter of it back. The device takes 5.7 s for that on one core, which is 0.58 µs to write a block
+and 0.42 µs to read one. The program's peak is 2,437 MiB, of which 2,348 MiB is the data.
 
 These are from bench/main.stet. Each row writes 262,144 blocks (1 GiB), one at a time, to a device
 that holds another GiB and has a 1 MiB index. The system takes some 0.5 µs more the first time that
@@ -74,14 +80,14 @@ a block of the storage is used, or longer if it has no huge pages.
 
 | Writes | Time for each | Duplicates missed |
 |-|-:|-:|
-| New blocks | 0.5 µs | |
-| Recent duplicates | 0.2 µs | 0 |
-| One old run | 0.4 µs | 0 |
-| Old runs, by 16 writers at once | 0.6 µs | 0.02% |
-| Old runs that 16 writers left in bursts | 0.6 µs | 0.05% |
-| Old runs of 128 blocks, shuffled | 0.6 µs | 1.5% |
-| Old runs, by 64 writers at once | 0.8 µs | 30% |
-| Old blocks, shuffled | 1.7 µs | 38% |
+| New blocks | 0.9 µs | |
+| Recent duplicates | 0.3 µs | 0 |
+| One old run | 0.6 µs | 0 |
+| Old runs, by 16 writers at once | 0.8 µs | 0.02% |
+| Old runs that 16 writers left in bursts | 0.8 µs | 0.05% |
+| Old runs of 128 blocks, shuffled | 0.8 µs | 1.4% |
+| Old runs, by 64 writers at once | 1.3 µs | 30% |
+| Old blocks, shuffled | 3.0 µs | 37% |
 
 ## What's proved
 These hold whatever the index says and whatever is guessed, so a fingerprint that collides or is
@@ -117,8 +123,10 @@ stale can't harm your data.
 
 ## What's only tested
 That duplicates are found is only tested: a device that shared nothing would meet all the claims on
-`write`. tests/old_runs.tests has old runs, and test/reach.stet has how far back they're found, for
-one writer and for 16. The tables of speeds and misses above were measured, and no test holds them.
+`write`. tests/old_runs.tests has old runs. tests/whole_runs.tests draws files that are written
+again in any order, at any age, by several writers, or after their pieces were in temporary files.
+test/reach.stet has how far back runs are found, for one writer and for 16. The other speeds and
+shares of misses above were measured, and no test holds them.
 
 It's also only tested that `work()` counts all that it should, that the scan gives the same
 fingerprints as hashing one block does, and that the map frees its empty stretches.
