@@ -1,21 +1,9 @@
 # Notes
 
 ## Open questions about the spec
-- **Does the device have to outlive its process?** The spec says "simulated storage", and nothing of
-  restarts, crashes or disk faults. So the storage is in memory and never fails, and there's no
-  flush and no reopening.
-- **Does a block of written zeros count as logical use?** It doesn't here: it's the same as a block
-  that was never written.
-- **Should full storage take an old run that it has a copy of?** It usually refuses one with
-  `:no_space`, since the blocks before the first sample are stored before they're shared. It could
-  look ahead for a sample in the same call, which wouldn't help calls of a few blocks.
 - **Will over 32 jobs rewrite old runs at once?** The cache has at most 64 pages, however large the
   index is, so 64 writers miss 23% to 30%. With 240 pages, the default index misses 0.1%, but a new
   block takes a fifth longer to write, and the tables have less room.
-- **Should a copy be shared again once its full count has fallen?** The index moves on to the fresh
-  copy, and the two aren't merged. One block at 25,500 addresses, discarded and written at random,
-  comes to about 600 copies where 100 would do, and full storage can refuse it. Going back would
-  take a list of each block's copies.
 
 ## Rules that must always hold
 1. I read back what I last wrote at an address, and zeros if I wrote nothing there.
@@ -33,6 +21,8 @@
    write half done.
 
 ## Other rules that a user would notice
+- The storage never fails, and the device doesn't outlive its process, so there's no flush and no
+  reopening.
 - The blocks before an old run's first sample are stored before they're shared. So physical use can
   fall during a write.
 - A freed copy is forgotten: writing its bytes again stores them again.

@@ -32,12 +32,13 @@ That prints `42: 2 logical, 1 physical`. demo/main.stet is a longer example, whi
 | `read(address, edit buffer)` | Fills the buffer with whole blocks. |
 | `discard(address, count)` | Makes blocks zero, and frees the copies that nobody else has. |
 | `size()` | Gives the number of logical blocks. |
-| `usage()` | Reports logical and physical use, and the size of the index. |
+| `usage()` | Reports logical and physical use, and the size of the index. Written zeros count as neither use. |
 | `work()` | Counts the storage writes, comparisons and index reads that writing has cost. |
 
 A call fails with `:partial_block`, or else `:out_of_range`, before it changes anything. `write`
 fails with `:no_space(n)` if the storage fills up after n of its blocks. That can happen on an
-overwrite too, if the old copy is shared.
+overwrite too, if the old copy is shared. **Full storage may also refuse an old run that it already
+holds,** since the run's first blocks are stored before they're recognized and shared.
 
 The storage is in memory, so it has to fit there, and it's gone when the device is. The map adds 4
 KiB for each stretch of 1,024 addresses that holds data, 8 bytes for each one that doesn't, and 7 to
@@ -56,6 +57,8 @@ a larger one reaches further. Each MiB sets aside up to 26 MiB of storage.
 Finding duplicates is a best effort. These may be stored again:
 - An old run with no sample of its own. A sample only leads to where it was last written.
 - A piece of a run that has no sample, and was written pages apart from the rest.
+- A block whose copy's count was once full. That copy needn't be shared again when its count falls,
+  and isn't merged with the fresh one.
 - Some blocks when many old runs are rewritten at once: about 1% if 16 writers have runs of 200
   blocks, and far more with over 32 writers, or fewer with an index under 1 MiB.
 

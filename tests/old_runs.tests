@@ -2,7 +2,7 @@
 // their samples.
 
 import dedup { Device, min_index_bytes }
-import ../helpers { holds, is_sample, run, used, write_each }
+import ../helpers { blocks, holds, is_sample, run, used, write_each }
 
 const old_blocks = 16_000
 
@@ -118,4 +118,12 @@ test "an old run is shared after a piece of it was stored again, and then discar
   (logical, physical) = used(device)
   write_each(edit device, old_blocks + 10, run(1000, 200))
   expect used(device) == (logical + 200, physical)
+}
+
+test "full storage takes a recent run again, and refuses a new block" {
+  var device = Device(100_000, 30_000, min_index_bytes)
+  write_each(edit device, 0, run(1, 30_000))
+  device.write(40_000, blocks(run(29_901, 100)))
+  expect used(device) == (30_100, 30_000) and holds(device, 40_000, run(29_901, 100))
+  expect device.write(50_000, blocks([30_001])) fails :no_space(0)
 }
