@@ -1,0 +1,71 @@
+// Builds that several jobs write at once, for the scripts in test/.
+
+import dedup { Device, block_size }
+import random
+
+pub const max_call = 32
+
+pub data Wrong { what: Text }
+
+// A stretch of a build's blocks.
+pub data File { first: Int, size: Int }
+
+pub type Turns = in_order | drawn
+
+// Each job writes a file, a call at a time, and then takes the next that's left. If the calls have
+// no size, each one's is drawn.
+pub data Jobs { count: Int, call: Int?, turns: Turns = :in_order }
+
+pub const one_job = Jobs { count: 1, call: max_call }
+
+pub fn equal_files(count: Int, size: Int) -> List<File> {
+  List.filled_by(count, i => File { first: i * size, size })
+}
+
+// A block is different for each number, and is all zeros for 0.
+fn number_blocks(edit blocks: [u8], numbers: [Int]) {
+  for i, number in numbers { blocks.store_le64(i * block_size, u64(number)) }
+}
+
+// Writes the numbered blocks from the base on, and checks that they read back.
+pub fn write_build(
+  edit device: Device,
+  base: Int,
+  numbers: [Int],
+  files: [File],
+  jobs: Jobs,
+  edit rng: random.Rng,
+) {
+  var buffer = List.filled(max_call * block_size, u8(0))
+  var left = copy files.first_items(jobs.count), started = left.size, job = 0
+  while not left.is_empty() {
+    job = if jobs.turns is :drawn { rng.below(left.size) } else { job % left.size }
+    File { first, size } = left[job]
+    count = min(size, jobs.call else (1 + rng.below(max_call)))
+    number_blocks(edit buffer, numbers[first..first + count])
+    device.write(base + first, buffer[..count * block_size])
+
+    if count < size {
+      left[job] = File { first: first + count, size: size - count }
+    } else if started < files.size {
+      left[job] = files[started]
+      started += 1
+    } else {
+      left.remove(job)
+      continue
+    }
+
+    job += 1
+  }
+
+  check_build(device, base, numbers)
+}
+
+pub fn check_build(device: Device, base: Int, numbers: [Int]) {
+  var expected = [u8(0); block_size], buffer = [u8(0); block_size]
+  for i in 0..numbers.size {
+    number_blocks(edit expected, numbers[i..i + 1])
+    device.read(base + i, edit buffer)
+    if buffer != expected { fail Wrong { what: "address {base + i} didn't read back" } }
+  }
+}
