@@ -4,11 +4,13 @@ fn page_with(fingerprint: Fingerprint, id: CopyId) -> Page {
   made
 }
 
-test "the newest page with a usable copy answers, whatever order they came in" {
+test "of the pages with a usable copy, the one that was used last answers" {
   var cache = PageCache(3)
   for number in [4, 9, 6] { cache.insert(number, page_with(1, u32(number * 10))) }
-  expect cache.find(1, (_, _) => true) == Hit { number: 9, id: 90 }
-  expect cache.find(1, (_, id) => id != 90) == Hit { number: 6, id: 60 }
+  expect cache.find(1, (_, _) => true) == Hit { number: 6, id: 60 }
+  expect cache.touch(4)
+  expect cache.find(1, (_, _) => true) == Hit { number: 4, id: 40 }
+  expect cache.find(1, (_, id) => id != 40) == Hit { number: 6, id: 60 }
   expect cache.find(2, (_, _) => true) is none
 }
 

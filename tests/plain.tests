@@ -194,14 +194,14 @@ fn PlainDevice.find(edit self, print: u64, edit leads: List<Placement>) -> Int? 
     }
 
     @load(number + 1, edit leads)
-    return @usable(@recent, print) else @usable(@pages[try @newest_cached(print)], print)
+    return @usable(@recent, print) else @usable(@pages[try @last_cached(print)], print)
   }
 
   if @usable(@recent, print) is some(id) { return id }
-  number = try @newest_cached(print)
+  number = try @last_cached(print)
   @load(number, edit leads)
   @load(number + 1, edit leads)
-  @usable(@pages[try @newest_cached(print)], print)
+  @usable(@pages[try @last_cached(print)], print)
 }
 
 fn PlainDevice.usable(self, entries: Table, print: u64) -> Int? {
@@ -209,8 +209,8 @@ fn PlainDevice.usable(self, entries: Table, print: u64) -> Int? {
   if 0 < @references[id] < 255 and @prints[id] >> 48 == print >> 48 { id } else { none }
 }
 
-fn PlainDevice.newest_cached(self, print: u64) -> Int? {
-  @cached.filter(number => @usable(@pages[number], print) is not none).max()
+fn PlainDevice.last_cached(self, print: u64) -> Int? {
+  @cached.filter(number => @usable(@pages[number], print) is not none).last()
 }
 
 fn PlainDevice.load(edit self, number: Int, edit leads: List<Placement>) {
