@@ -6,12 +6,12 @@ import ./bucket { Bucket, bucket_bytes, ways }
 import ./fingerprint { Fingerprint }
 import ./mapping { CopyId }
 
-const bucket_count = block_size / bucket_bytes
+pub const bucket_count = block_size / bucket_bytes
 
 // About how many of a page's 512 entries are in use when the first of its buckets overflows.
 pub const typical_entries = 320
 
-pub type Page { buckets: [Bucket; bucket_count] }
+pub type Page { pub readonly buckets: [Bucket; bucket_count] }
 
 // A page without its empty ways, which are over a third of it.
 pub type PackedPage { sizes: [u8; bucket_count], words: List<u32> }
@@ -27,9 +27,10 @@ pub fn Page.new() -> Page {
   Page { buckets: [Bucket(); bucket_count] }
 }
 
-fn Page.bucket(self, fingerprint: Fingerprint) -> edit Bucket {
-  @buckets[Int(fingerprint >> 32) % bucket_count]
-}
+// Which of a page's buckets a fingerprint goes in.
+pub fn bucket_of(fingerprint: Fingerprint) -> Int { Int(fingerprint >> 32) % bucket_count }
+
+fn Page.bucket(self, fingerprint: Fingerprint) -> edit Bucket { @buckets[bucket_of(fingerprint)] }
 
 pub inline fn Page.get(self, fingerprint: Fingerprint) -> CopyId? {
   @bucket(fingerprint).get(fingerprint)

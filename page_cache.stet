@@ -1,9 +1,10 @@
 // The pages of the history that are in memory, because they're being followed.
 
 import ./block { block_size }
+import ./bucket { Bucket }
 import ./fingerprint { Fingerprint }
 import ./mapping { CopyId }
-import ./page { Page }
+import ./page { Page, bucket_count, bucket_of }
 
 // A page, with its number and the rest that's kept by its place.
 pub const entry_bytes = 16 + block_size
@@ -12,15 +13,18 @@ pub const entry_bytes = 16 + block_size
 // time.
 pub const max_pages = 64
 
-// A page and its number have the same place in their lists.
+// A page has the same place in each row of buckets, and in the list of numbers.
 pub type PageCache {
-  pages: List<Page>,
+  // A row has the same bucket of every page, so that a search of them all reads memory that's
+  // close together.
+  rows: List<Bucket>,
   numbers: List<Int> = [],
   latest_first: List<u8> = [],                          // The places, by when they were last used.
   is_searched: [Bool; max_pages] = [false; max_pages],  // By place. See `start_search`.
   capacity: Int where 0 < it <= max_pages,
 }
-  claim @pages.size == @numbers.size == @latest_first.size and @pages.size <= @capacity
+  claim @rows.size == bucket_count * @capacity
+  claim @numbers.size == @latest_first.size <= @capacity
   claim every place in @latest_first { place < @numbers.size }
   claim every place in 0..@numbers.size { @latest_first.count(each => each == place) == 1 }
   claim every number in @numbers { number < Int.max_value() }
@@ -31,9 +35,7 @@ pub data Hit { number: Int, id: CopyId }
 pub fn PageCache.new(capacity: Size) -> PageCache {
   require 0 < capacity <= max_pages
 
-  var pages = List<Page>()
-  pages.reserve_exact(capacity)
-  PageCache { pages, capacity }
+  PageCache { rows: List.filled(bucket_count * capacity, Bucket()), capacity }
 }
 
 pub fn PageCache.bytes(self) -> Int { @capacity * entry_bytes }
@@ -70,13 +72,12 @@ pub fn PageCache.insert(edit self, number: Int, page: Page) {
   var place = @numbers.size
   if place < @capacity {
     @numbers.push(number)
-    @pages.push(page)
   } else {
     place = @latest_first.pop() else never
     @numbers[place] = number
-    @pages[place] = page
   }
 
+  for row, each in page.buckets { @rows[row * @capacity + place] = each }
   @is_searched[place] = false
   @latest_first.insert(0, u8(place))
 }
@@ -92,8 +93,9 @@ pub inline fn PageCache.find(
     hit.number < Int.max_value() and is_usable(fingerprint, hit.id)
   }
 
+  row = @rows.chunk(bucket_of(fingerprint), @capacity)
   for place in @latest_first {
-    if @pages[place].get(fingerprint) is some(id) and is_usable(fingerprint, id) {
+    if row[place].get(fingerprint) is some(id) and is_usable(fingerprint, id) {
       return Hit { number: @numbers[place], id }
     }
   }
