@@ -32,7 +32,7 @@ pub type Capacity = mapping.Capacity
 pub type IndexSize = Size where it >= min_index_bytes
 
 pub const min_index_bytes = index.min_bytes
-pub const default_index_bytes = 4 << 20
+pub const default_index_bytes = index.default_bytes
 
 // How many blocks are scanned together when their copies can't be guessed. It's few, so that
 // guessing starts soon after the index finds a run.

@@ -30,6 +30,13 @@ const max_gap = 3
 const fixed_bytes = block_size + misses.bytes
 
 pub const min_bytes = 128 << 10
+pub const default_bytes = 4 << 20
+
+// An index that's smaller than the default serves fewer writers, and keeps its memory for samples.
+fn cache_pages(bytes: Size) -> Int {
+  if bytes >= default_bytes { return page_cache.max_pages }
+  min(64, bytes / 4 / page_cache.entry_bytes)
+}
 
 pub type Index {
   recent: HashTable,   // From a fingerprint to its copy.
@@ -49,7 +56,7 @@ pub fn Index.new(bytes: Size) -> Index {
   require bytes >= min_bytes
   claim result.bytes() <= bytes and result.misses.address_limit == 0
 
-  cache = PageCache(min(page_cache.max_pages, bytes / 4 / page_cache.entry_bytes))
+  cache = PageCache(cache_pages(bytes))
   table_bytes = (bytes - cache.bytes() - fixed_bytes) / 2
 
   // The history is as long as the samples can cover.

@@ -15,7 +15,7 @@ fn index_of_blocks(count: Int) -> Index {
 }
 
 test "it uses nearly all of its memory, and no more" {
-  bytes = each(min_bytes, min_bytes + 1, 1_000_000, 4 << 20)
+  bytes = each(min_bytes, min_bytes + 1, 1_000_000, default_bytes - 1, default_bytes, 64 << 20)
   expect bytes - 256 <= Index(bytes).bytes() <= bytes
 }
 

@@ -9,9 +9,9 @@ import ./page { Page, bucket_count, bucket_of }
 // A page, with its number and the rest that's kept by its place.
 pub const entry_bytes = 16 + block_size
 
-// A new block is looked up in every page, so more would slow down writes. A run needs two at a
-// time.
-pub const max_pages = 64
+// A run needs two pages at a time, so this serves 64 writers, with some to spare for the pages that
+// they've finished with. A new block is looked up in every page, so more would slow down writes.
+pub const max_pages = 160
 
 // A page has the same place in each row of buckets, and in the list of numbers.
 pub type PageCache {

@@ -125,3 +125,7 @@ test "a build server's day" {
 
   expect pair.device.work().index_reads > 0
 }
+
+test "the index is the same size, on each side of the default" {
+  Pair(1, 1, each(1 << 20, (4 << 20) - 1, 4 << 20, 5 << 20)).compare(0, 1)
+}
