@@ -127,3 +127,20 @@ test "full storage takes a recent run again, and refuses a new block" {
   expect used(device) == (30_100, 30_000) and holds(device, 40_000, run(29_901, 100))
   expect device.write(50_000, blocks([30_001])) fails :no_space(0)
 }
+
+test "a run that was one of 64 written at once is shared from its first sample on" {
+  var device = Device(3 * old_blocks, 3 * old_blocks, min_index_bytes)
+  files = run(0, 64).map(file => run(1 + file * 250, 250))
+  for done in 0..250 by 25 {
+    for i, file in files { device.write(i * 250 + done, blocks(file[done..done + 25])) }
+  }
+
+  write_each(edit device, old_blocks, run(1_000_000, 8000))
+  for i, file in files {
+    before = device.usage().physical_used
+    write_each(edit device, 2 * old_blocks + i * 250, file)
+    first_sample = file.find_where(is_sample) else file.size
+    expect device.usage().physical_used <= before + first_sample
+    expect holds(device, 2 * old_blocks + i * 250, file)
+  }
+}
