@@ -79,4 +79,11 @@ fn main() {
     _ = server.build(one_job)
     server.build_again()
   }
+
+  // Each of these builds follows one that many jobs wrote.
+  for seed in 13..=18 {
+    var server = Server(seed)
+    _ = server.build(server.draw_jobs())
+    for _ in 0..3 { server.build_again() }
+  }
 }
