@@ -96,22 +96,19 @@ pub inline fn Index.find(
   // This comes first even if the sample is recent, since its neighbors may not be.
   if is_sample(fingerprint) and @samples.get(fingerprint) is some(slot) {
     number = @history.number_in(slot)
-    _ = @load(number, edit leads, is_usable)
+    @load(number, edit leads, is_usable)
 
     // A page that was already cached may have been read for another run, which starts elsewhere.
     if number > 0 and @cache.start_search(number) { @look_back(number, edit leads, is_usable) }
-    if number < @history.writes() { _ = @load(number + 1, edit leads, is_usable) }
+    if number < @history.writes() { @load(number + 1, edit leads, is_usable) }
     return @find_recent(fingerprint, is_usable) else @cache.find(fingerprint, is_usable)?.id
   }
 
   if @find_recent(fingerprint, is_usable) is some(id) { return id }
   hit = try @cache.find(fingerprint, is_usable)
   _ = @cache.touch(hit.number)
-  if @load(hit.number + 1, edit leads, is_usable) {
-    @cache.find(fingerprint, is_usable)?.id
-  } else {
-    hit.id
-  }
+  @load(hit.number + 1, edit leads, is_usable)
+  hit.id
 }
 
 inline fn Index.find_recent(
@@ -145,16 +142,16 @@ pub inline fn Index.record(edit self, fingerprint: Fingerprint, id: CopyId) {
   if is_sample(fingerprint) { @samples.put(fingerprint, slot) }
 }
 
-// Has the page in the cache, if the history has it. Returns whether it had to be read.
+// Has the page in the cache, if the history has it.
 inline fn Index.load(
   edit self,
   number: Int,
   edit leads: List<Placement>,
   is_usable: pure fn(Fingerprint, CopyId) -> Bool,
-) -> Bool {
+) {
   claim @has_only_read(old self, 1, old leads, leads)
 
-  not @cache.touch(number) and @read_into_cache(number, edit leads, is_usable)
+  if not @cache.touch(number) { @read_into_cache(number, edit leads, is_usable) }
 }
 
 fn Index.read_into_cache(
@@ -162,13 +159,12 @@ fn Index.read_into_cache(
   number: Int,
   edit leads: List<Placement>,
   is_usable: pure fn(Fingerprint, CopyId) -> Bool,
-) -> Bool {
+) {
   claim @has_only_read(old self, 1, old leads, leads)
 
-  loaded = @history.read(number) else return false
+  loaded = @history.read(number) else return
   _ = @misses.take_found(loaded, edit leads, is_usable)
   @cache.insert(number, loaded)
-  true
 }
 
 // Looks for the start of a run in the pages before the one that it was recognized in.

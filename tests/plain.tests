@@ -201,7 +201,7 @@ fn PlainDevice.find(edit self, print: u64, edit leads: List<Placement>) -> Int? 
   number = try @last_cached(print)
   @load(number, edit leads)
   @load(number + 1, edit leads)
-  @usable(@pages[try @last_cached(print)], print)
+  @usable(@pages[number], print)
 }
 
 fn PlainDevice.usable(self, entries: Table, print: u64) -> Int? {
