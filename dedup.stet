@@ -331,11 +331,9 @@ inline fn Device.write_block(
   }
 
   var leads = List<Placement>()
-  hint = @index.find(print, edit leads, (sought, named) => {
-    @store.mapping.can_share(named) and @marks.matches(sought, named)
-  }) else no_copy
-
+  indexed = @index.find(print, edit leads, (sought, id) => is_usable(@store, @marks, sought, id))
   if not leads.is_empty() { @follow(leads) }
+  hint = indexed else @next_in_run(address, print)
   id = @store.write(address, data, hint, equal_to) else return false
   @index.note_write(Placement { address, fingerprint: print, id }, hint)
   if id != hint {
@@ -345,6 +343,20 @@ inline fn Device.write_block(
 
   @successors.note(@copy_before(address), id)
   true
+}
+
+// Whether the copy could be shared, and is likely to have a block with that fingerprint.
+inline fn is_usable(stored: Store, marks: Marks, print: Fingerprint, id: CopyId) -> Bool {
+  stored.mapping.can_share(id) and marks.matches(print, id)
+}
+
+// The copy that last came after the previous address's, if it's usable for this block. A run that
+// was written among many other writers' has gaps in the history that the index can't cross.
+inline fn Device.next_in_run(self, address: Int, print: Fingerprint) -> CopyId {
+  require address <= @size()
+
+  id = @successors.after(@copy_before(address))
+  if is_usable(@store, @marks, print, id) { id } else { no_copy }
 }
 
 // Shares the blocks that were stored again before their run was recognized.

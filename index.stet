@@ -120,7 +120,7 @@ inline fn Index.find_recent(
   if is_usable(fingerprint, id) { id } else { none }
 }
 
-// Notes a write, and the hint that `find` gave for it.
+// Notes a write, and the copy that was hinted for it.
 pub inline fn Index.note_write(edit self, written: Placement, hint: CopyId) {
   proved require 0 <= written.address < Int.max_value()
   claim @misses.address_limit <= max((old @misses).address_limit, written.address + 1)

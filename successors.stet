@@ -1,6 +1,6 @@
 // Remembers which copy last came after each copy, at the next address. That guesses the copies of a
-// run before it's been hashed, so that they can be compared meanwhile. A guess only affects speed:
-// it's still the index that decides what's shared.
+// run before it's been hashed, so that they can be compared meanwhile. It also carries a run on
+// where the index finds no copy.
 
 import ./mapping { Capacity, CopyId, Mapping, no_copy }
 
@@ -19,6 +19,13 @@ pub fn Successors.new(capacity: Capacity) -> Successors {
 
 // The highest number that a copy can have.
 pub fn Successors.capacity(self) -> Int { @next.size - 1 }
+
+// Returns no_copy if none has come after it.
+pub fn Successors.after(self, id: CopyId) -> CopyId {
+  require id <= @capacity()
+
+  @next[id]
+}
 
 pub fn Successors.note(edit self, id: CopyId, next: CopyId) {
   require id <= @capacity()

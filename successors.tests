@@ -18,6 +18,9 @@ test "after a wrong guess there are none, until one would have been right" {
   successors.note(1, 2)
   successors.note(1, 3)
   expect successors.guess(1, mapping, edit guesses) == 0
+
+  // One writer's wrong guess mustn't stop the others' runs from being carried on.
+  expect successors.after(1) == 3 and successors.after(3) == no_copy
   successors.note(1, 3)
   expect successors.guess(1, mapping, edit guesses) == 1
 }

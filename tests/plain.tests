@@ -53,6 +53,7 @@ pub type PlainDevice {
   references: List<Int>,
   stored: List<List<u8>>,
   prints: List<u64>,  // By copy.
+  next: List<Int>,    // By copy, the one that was last written at the address after it.
   free: List<Int>,
   recent: Table,
   samples: Table,
@@ -74,6 +75,7 @@ pub fn PlainDevice.new(logical_blocks: Int, physical_blocks: Int, index_bytes: I
     references: List.filled(physical_blocks + 1, 0),
     stored: [List.filled(4096, u8(0))] + List.filled(physical_blocks, List<u8>()),
     prints: List.filled(physical_blocks + 1, u64(0)),
+    next: List.filled(physical_blocks + 1, 0),
     free: List.filled_by(physical_blocks, i => physical_blocks - i),
     recent: new_table(table_bytes / 128),
     samples: new_table(table_bytes / 128),
@@ -120,7 +122,7 @@ fn PlainDevice.write_block(edit self, address: Int, data: [u8]) -> Bool {
 
   print = fingerprint(data)
   var leads = List<Placement>()
-  hint = @find(print, edit leads) else 0
+  var hint = @find(print, edit leads) else 0
   for lead in leads {
     own = @copies[lead.address]
     if lead.id != own and own != 0 and @can_share(lead.id, copy @stored[own]) {
@@ -129,7 +131,13 @@ fn PlainDevice.write_block(edit self, address: Int, data: [u8]) -> Bool {
     }
   }
 
+  if hint == 0 and address > 0 and @is_usable(@next[@copies[address - 1]], print) {
+    hint = @next[@copies[address - 1]]
+  }
+
   id = @place(address, data, hint) else return false
+  if id != hint { @next[id] = 0 }
+  if address > 0 and @copies[address - 1] != 0 { @next[@copies[address - 1]] = id }
   @prints[id] = print
   @latest[@noted % 1024] = Placement { address, print, id, is_miss: id != hint }
   @noted += 1
@@ -206,7 +214,11 @@ fn PlainDevice.find(edit self, print: u64, edit leads: List<Placement>) -> Int? 
 
 fn PlainDevice.usable(self, entries: Table, print: u64) -> Int? {
   id = try entries.get(print)
-  if 0 < @references[id] < 255 and @prints[id] >> 48 == print >> 48 { id } else { none }
+  if @is_usable(id, print) { id } else { none }
+}
+
+fn PlainDevice.is_usable(self, id: Int, print: u64) -> Bool {
+  0 < @references[id] < 255 and @prints[id] >> 48 == print >> 48
 }
 
 fn PlainDevice.last_cached(self, print: u64) -> Int? {
