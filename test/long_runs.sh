@@ -1,0 +1,6 @@
+#!/bin/sh
+# The drawn builds take four times as long if they aren't optimized.
+set -e
+mkdir -p tmp
+stet build test/support/long_runs.stet -o tmp/long_runs
+tmp/long_runs
