@@ -42,6 +42,17 @@ pub inline fn Bucket.get(self, fingerprint: Fingerprint) -> u32? {
   @values[try @way_of(fingerprint)]
 }
 
+// Whether any of the buckets has an entry for the fingerprint. It takes no branch for each.
+pub inline fn any_has(buckets: [Bucket], fingerprint: Fingerprint) -> Bool {
+  tag = tag_of(fingerprint)
+  var nearest = [tag; ways]
+  for each in buckets {
+    for way in 0..ways { nearest[way] = min(nearest[way], each.tags[way] ^ tag) }
+  }
+
+  nearest.has(0)
+}
+
 // Puts an entry first. It replaces the fingerprint's earlier entry, or else the last one.
 pub inline fn Bucket.put(edit self, fingerprint: Fingerprint, value: u32) {
   dropped = @way_of(fingerprint) else ways - 1

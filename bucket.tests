@@ -20,3 +20,14 @@ test "adding replaces a fingerprint's entry, and refuses to push out another's" 
   expect not bucket.add(ways, 1) and bucket.get(ways) is none
   expect bucket.size() == ways and bucket.get(3) == 7
 }
+
+test "a search of many buckets at once agrees with a search of each" (contents: List<List<u8>>) {
+  var buckets = List.filled(contents.size, Bucket())
+  for i, prints in contents {
+    for print in prints { buckets[i].put(print, 1) }
+  }
+
+  for print in 0..256 {
+    expect any_has(buckets, u64(print)) == buckets.any(each => each.get(u64(print)) is not none)
+  }
+}

@@ -1,7 +1,7 @@
 // The pages of the history that are in memory, because they're being followed.
 
 import ./block { block_size }
-import ./bucket { Bucket }
+import ./bucket { Bucket, any_has }
 import ./fingerprint { Fingerprint }
 import ./mapping { CopyId }
 import ./page { Page, bucket_count, bucket_of }
@@ -11,7 +11,11 @@ pub const entry_bytes = 16 + block_size
 
 // A run needs two pages at a time, so this serves 64 writers, with some to spare for the pages that
 // they've finished with. A new block is looked up in every page, so more would slow down writes.
-pub const max_pages = 160
+pub const max_pages = 152
+
+// A block that isn't in this many of the latest pages is often new. It's then quicker to rule out
+// all the pages at once than to try each in turn.
+const likely_pages = 4
 
 // A page has the same place in each row of buckets, and in the list of numbers.
 pub type PageCache {
@@ -94,7 +98,8 @@ pub inline fn PageCache.find(
   }
 
   row = @rows.chunk(bucket_of(fingerprint), @capacity)
-  for place in @latest_first {
+  for rank, place in @latest_first {
+    if rank == likely_pages and not any_has(row, fingerprint) { break }
     if row[place].get(fingerprint) is some(id) and is_usable(fingerprint, id) {
       return Hit { number: @numbers[place], id }
     }

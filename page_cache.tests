@@ -34,16 +34,17 @@ test "a page is searched from once, until the searches are forgotten or its plac
 }
 
 test "a page's entries are found in every bucket, until its place is taken" {
-  var cache = PageCache(3)
-  for number in 0..5 {
+  var cache = PageCache(max_pages)
+  for number in 0..max_pages + 2 {
     var full = Page()
     for row in 0..bucket_count { expect full.add(u64((row << 32) + number), u32(row + 1)) }
     cache.insert(number, full)
   }
 
-  number = each(0..5)
-  for row in 0..bucket_count {
-    found = cache.find(u64((row << 32) + number), (_, _) => true)
-    expect found == if number < 2 { none } else { Hit { number, id: u32(row + 1) } }
+  for number in 0..max_pages + 2 {
+    for row in 0..bucket_count {
+      found = cache.find(u64((row << 32) + number), (_, _) => true)
+      expect found == if number < 2 { none } else { Hit { number, id: u32(row + 1) } }
+    }
   }
 }

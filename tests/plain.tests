@@ -68,7 +68,7 @@ pub type PlainDevice {
 }
 
 pub fn PlainDevice.new(logical_blocks: Int, physical_blocks: Int, index_bytes: Int) -> PlainDevice {
-  cache_size = if index_bytes >= 4 << 20 { 160 } else { min(64, index_bytes / 4 / 4112) }
+  cache_size = if index_bytes >= 4 << 20 { 152 } else { min(64, index_bytes / 4 / 4112) }
   table_bytes = (index_bytes - cache_size * 4112 - 7 * 4096) / 2
   PlainDevice {
     copies: List.filled(logical_blocks, 0),
