@@ -1,12 +1,14 @@
-// Holds README.md to what it says that a 1 MiB index finds: how far back, and for how many writers.
+// Holds README.md to what it says that an index finds: how far back, and for how many writers.
 
-import dedup { Device, block_size }
+import dedup { Device, IndexSize, block_size, default_index_bytes }
 
 const gibibyte = 1 << 18
-const index_bytes = 1 << 20
 
-// How many blocks are written again.
-const old_blocks = 1 << 16
+// An index's size, and how many blocks are written again.
+data Setup { index_bytes: IndexSize, old_blocks: Size }
+
+const small = Setup { index_bytes: 1 << 20, old_blocks: 1 << 16 }
+const usual = Setup { index_bytes: default_index_bytes, old_blocks: 1 << 18 }
 
 // Other blocks are written over each other at this many addresses, so they take little memory.
 const scratch_blocks = 1024
@@ -20,12 +22,14 @@ fn write_numbered(edit device: Device, address: Int, number: Int) {
 }
 
 // Writes a run, then other blocks, and then the run again, split among writers who take turns.
-// Returns how many of its blocks were stored twice.
-fn count_missed(blocks_between: Int, writers: Int) -> Int {
+// Returns how many of its blocks were stored twice. The distance is from a block's first write to
+// its second.
+fn count_missed(setup: Setup, distance: Int, writers: Int) -> Int {
+  Setup { index_bytes, old_blocks } = setup
   size = 2 * old_blocks + scratch_blocks
   var device = Device(size, size, index_bytes)
   for n in 0..old_blocks { write_numbered(edit device, n, n) }
-  for n in 0..blocks_between {
+  for n in 0..distance - old_blocks {
     write_numbered(edit device, 2 * old_blocks + n % scratch_blocks, old_blocks + n)
   }
 
@@ -39,12 +43,12 @@ fn count_missed(blocks_between: Int, writers: Int) -> Int {
 }
 
 fn main() {
-  // The distance is from a block's first write to its second.
-  for (distance, writers, most) in [
-    (11 * gibibyte / 2, 1, 0),
-    (9 * gibibyte / 2, 16, old_blocks / 1000),
+  for (setup, distance, writers, most) in [
+    (small, 11 * gibibyte / 2, 1, 0),
+    (small, 9 * gibibyte / 2, 16, small.old_blocks / 1000),
+    (usual, 24 * gibibyte, 64, usual.old_blocks / 100),
   ] {
-    missed = count_missed(distance - old_blocks, writers)
+    missed = count_missed(setup, distance, writers)
     Console.print(
       "{distance} blocks back, by {writers.with_noun("writer", "writers")}: {missed} missed"
     )
@@ -52,7 +56,7 @@ fn main() {
   }
 
   // An index that still found these would have kept more than it has room for.
-  if count_missed(6 * gibibyte - old_blocks, 1) != old_blocks {
+  if count_missed(small, 6 * gibibyte, 1) != small.old_blocks {
     fail Wrong { what: "a run was found after the ring had gone round" }
   }
 }

@@ -22,6 +22,13 @@ pub fn equal_files(count: Int, size: Int) -> List<File> {
   List.filled_by(count, i => File { first: i * size, size })
 }
 
+// Makes one block in 100 either zeros, or one of a few that many files have.
+pub fn add_common_blocks(edit numbers: [Int], edit rng: random.Rng) {
+  for edit number in numbers {
+    if rng.below(100) == 0 { number = rng.below(2) * rng.below(32) }
+  }
+}
+
 // A block is different for each number, and is all zeros for 0.
 fn number_blocks(edit blocks: [u8], numbers: [Int]) {
   for i, number in numbers { blocks.store_le64(i * block_size, u64(number)) }

@@ -40,13 +40,6 @@ fn Server.draw_jobs(edit self) -> Jobs {
   }
 }
 
-// Makes one block in 100 either zeros, or one of a few that many files have.
-fn Server.add_common_blocks(edit self) {
-  for edit number in @numbers {
-    if @rng.below(100) == 0 { number = @rng.below(2) * @rng.below(32) }
-  }
-}
-
 // Writes the files at new addresses, in a new order, and then enough else that they aren't recent.
 // Returns how many copies the files took.
 fn Server.build(edit self, jobs: Jobs) -> Int {
@@ -75,7 +68,10 @@ fn Server.build_again(edit self) {
 fn main() {
   for seed in 1..=12 {
     var server = Server(seed)
-    if seed % 2 == 0 { server.add_common_blocks() }
+    if seed % 2 == 0 {
+      builds.add_common_blocks(edit server.numbers, edit server.rng)
+    }
+
     _ = server.build(one_job)
     server.build_again()
   }
