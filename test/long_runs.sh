@@ -2,5 +2,5 @@
 # The drawn builds take four times as long if they aren't optimized.
 set -e
 mkdir -p tmp
-stet build test/support/long_runs.stet -o tmp/long_runs
+stet build bench/long_runs.stet -o tmp/long_runs
 tmp/long_runs

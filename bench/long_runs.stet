@@ -3,7 +3,7 @@
 
 import dedup { Device, default_index_bytes }
 import random
-import ./builds { File, Jobs, Wrong, equal_files, max_call, one_job, write_build }
+import ../test/support/builds { File, Jobs, Wrong, equal_files, max_call, one_job, write_build }
 
 const max_jobs = 64
 const min_file_blocks = 4096
