@@ -1,5 +1,6 @@
 // A few fingerprints, each with a number, in the order they were last put in.
 
+import arrays
 import ./fingerprint { Fingerprint }
 
 pub const ways = 16
@@ -40,17 +41,6 @@ inline fn Bucket.way_of(self, fingerprint: Fingerprint) -> Int? {
 
 pub inline fn Bucket.get(self, fingerprint: Fingerprint) -> u32? {
   @values[try @way_of(fingerprint)]
-}
-
-// Whether any of the buckets has an entry for the fingerprint. It takes no branch for each.
-pub inline fn any_has(buckets: [Bucket], fingerprint: Fingerprint) -> Bool {
-  tag = tag_of(fingerprint)
-  var nearest = [tag; ways]
-  for each in buckets {
-    for way in 0..ways { nearest[way] = min(nearest[way], each.tags[way] ^ tag) }
-  }
-
-  nearest.has(0)
 }
 
 // Puts an entry first. It replaces the fingerprint's earlier entry, or else the last one.
@@ -117,4 +107,45 @@ pub inline fn Bucket.unpack(words: [u32], size: u8) -> Bucket {
 
   for way in 0..ways { unpacked.values[way] = words[Int(size) + way] }
   unpacked
+}
+
+// A bucket can be kept in two parts. The head is a quarter of it, and is enough to rule out nearly
+// every fingerprint that it doesn't have.
+pub type Head { highs: [u16; ways] }
+pub type Tail { lows: [u16; ways], values: [u32; ways] }
+
+fn high_half(tag: u32) -> u16 { u16(tag >> 16) }
+
+pub inline fn Bucket.head(self) -> Head { Head { highs: arrays.map(@tags, high_half) } }
+
+pub inline fn Bucket.tail(self) -> Tail {
+  Tail { lows: arrays.map(@tags, tag => u16.wrap(tag)), values: @values }
+}
+
+pub inline fn Bucket.join(head: Head, tail: Tail) -> Bucket {
+  var joined = Bucket { tags: [0; ways], values: tail.values }
+  for way in 0..ways {
+    joined.tags[way] = (u32(head.highs[way]) << 16) | u32(tail.lows[way])
+  }
+
+  joined
+}
+
+// Returns false only if its bucket doesn't have the fingerprint.
+pub inline fn Head.may_have(self, fingerprint: Fingerprint) -> Bool {
+  high = high_half(tag_of(fingerprint))
+  var matches: u16 = 0
+  for way in 0..ways { matches |= u16(@highs[way] == high) }
+  matches != 0
+}
+
+// Whether any of the heads may have the fingerprint. It takes no branch for each.
+pub inline fn any_may_have(heads: [Head], fingerprint: Fingerprint) -> Bool {
+  high = high_half(tag_of(fingerprint))
+  var nearest = [high; ways]
+  for head in heads {
+    for way in 0..ways { nearest[way] = min(nearest[way], head.highs[way] ^ high) }
+  }
+
+  nearest.has(0)
 }

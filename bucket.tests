@@ -21,13 +21,26 @@ test "adding replaces a fingerprint's entry, and refuses to push out another's" 
   expect bucket.size() == ways and bucket.get(3) == 7
 }
 
-test "a search of many buckets at once agrees with a search of each" (contents: List<List<u8>>) {
+test "a bucket's head and tail join up again" (prints: List<Fingerprint>) {
+  var whole = Bucket()
+  for i, print in prints { whole.put(print, u32(i)) }
+  expect Bucket.join(whole.head(), whole.tail()) == whole
+}
+
+// These fingerprints differ in the bits that a head has, so the heads' answers are exact.
+test "a search of many heads at once agrees with a search of each bucket" (
+  contents: List<List<u8>>,
+) {
   var buckets = List.filled(contents.size, Bucket())
-  for i, prints in contents {
-    for print in prints { buckets[i].put(print, 1) }
+  for i, numbers in contents {
+    for number in numbers { buckets[i].put(u64(number) << 16, 1) }
   }
 
-  for print in 0..256 {
-    expect any_has(buckets, u64(print)) == buckets.any(each => each.get(u64(print)) is not none)
+  heads = buckets.map(each => each.head())
+  for number in 0..256 {
+    print = u64(number) << 16
+    has_it = buckets.map(each => each.get(print) is not none)
+    expect heads.map(head => head.may_have(print)) == has_it
+    expect any_may_have(heads, print) == has_it.has(true)
   }
 }

@@ -1,7 +1,7 @@
 // The pages of the history that are in memory, because they're being followed.
 
 import ./block { block_size }
-import ./bucket { Bucket, any_has }
+import ./bucket { Bucket, Head, Tail, any_may_have }
 import ./fingerprint { Fingerprint }
 import ./mapping { CopyId }
 import ./page { Page, bucket_count, bucket_of }
@@ -19,15 +19,16 @@ const likely_pages = 4
 
 // A page has the same place in each row of buckets, and in the list of numbers.
 pub type PageCache {
-  // A row has the same bucket of every page, so that a search of them all reads memory that's
-  // close together.
-  rows: List<Bucket>,
+  // A row has the same bucket of every page, with the heads apart from the tails, so that a search
+  // of them all reads little memory.
+  heads: List<Head>,
+  tails: List<Tail>,
   numbers: List<Int> = [],
   latest_first: List<u8> = [],                          // The places, by when they were last used.
   is_searched: [Bool; max_pages] = [false; max_pages],  // By place. See `start_search`.
   capacity: Int where 0 < it <= max_pages,
 }
-  claim @rows.size == bucket_count * @capacity
+  claim @heads.size == @tails.size == bucket_count * @capacity
   claim @numbers.size == @latest_first.size <= @capacity
   claim every place in @latest_first { place < @numbers.size }
   claim every place in 0..@numbers.size { @latest_first.count(each => each == place) == 1 }
@@ -39,7 +40,11 @@ pub data Hit { number: Int, id: CopyId }
 pub fn PageCache.new(capacity: Size) -> PageCache {
   require 0 < capacity <= max_pages
 
-  PageCache { rows: List.filled(bucket_count * capacity, Bucket()), capacity }
+  PageCache {
+    heads: List.filled(bucket_count * capacity, Bucket().head()),
+    tails: List.filled(bucket_count * capacity, Bucket().tail()),
+    capacity,
+  }
 }
 
 pub fn PageCache.bytes(self) -> Int { @capacity * entry_bytes }
@@ -70,7 +75,7 @@ pub fn PageCache.start_search(edit self, number: Int) -> Bool {
 pub inline fn PageCache.forget_searches(edit self) { @is_searched = [false; max_pages] }
 
 // Adds a page that isn't here. If there's no room, the one that was used longest ago goes.
-pub fn PageCache.insert(edit self, number: Int, page: Page) {
+pub simd fn PageCache.insert(edit self, number: Int, page: Page) {
   proved require number < Int.max_value()
 
   var place = @numbers.size
@@ -81,7 +86,11 @@ pub fn PageCache.insert(edit self, number: Int, page: Page) {
     @numbers[place] = number
   }
 
-  for row, each in page.buckets { @rows[row * @capacity + place] = each }
+  for row, each in page.buckets {
+    @heads[row * @capacity + place] = each.head()
+    @tails[row * @capacity + place] = each.tail()
+  }
+
   @is_searched[place] = false
   @latest_first.insert(0, u8(place))
 }
@@ -97,12 +106,13 @@ pub inline fn PageCache.find(
     hit.number < Int.max_value() and is_usable(fingerprint, hit.id)
   }
 
-  row = @rows.chunk(bucket_of(fingerprint), @capacity)
+  heads = @heads.chunk(bucket_of(fingerprint), @capacity)
+  tails = @tails.chunk(bucket_of(fingerprint), @capacity)
   for rank, place in @latest_first {
-    if rank == likely_pages and not any_has(row, fingerprint) { break }
-    if row[place].get(fingerprint) is some(id) and is_usable(fingerprint, id) {
-      return Hit { number: @numbers[place], id }
-    }
+    if rank == likely_pages and not any_may_have(heads, fingerprint) { break }
+    if not heads[place].may_have(fingerprint) { continue }
+    id = Bucket.join(heads[place], tails[place]).get(fingerprint) else continue
+    if is_usable(fingerprint, id) { return Hit { number: @numbers[place], id } }
   }
 
   none
