@@ -50,47 +50,69 @@ a ring of pages on storage of its own. One fingerprint in 32 also stays in memor
 names its page. When a sample comes by again, that page and those after it are read as the run goes
 on. The blocks that came before the sample are then shared too, if they're among the last 1,024 that
 anyone wrote. Each copy has 16 bits of its fingerprint, so an entry that's out of date is passed over.
+Each copy also remembers which came after it, at the next address, and that one is tried if the
+index finds none. So a run is followed even if it was first written among many other jobs' blocks.
 
-An index of 1 MiB reaches back over about 5.5 GiB of writes, or 4.5 GiB for 16 writers at once, and
-a larger one reaches further. Each MiB sets aside up to 26 MiB of storage.
+An index of 1 MiB reaches back over about 5.5 GiB of writes, or 4.5 GiB for 16 writers at once. The
+default one reaches about 25 GiB, or 24 GiB for 64 writers, and a larger one reaches further. Each
+MiB sets aside up to 26 MiB of storage.
+
+This many jobs can write old runs again at once, with at most 1% of the blocks stored again. That's
+for runs of 4,096 blocks or more, at consecutive addresses, in calls of 1 to 32 blocks.
+
+| Index | Jobs |
+|-|-:|
+| The least, 128 KiB | 4 |
+| 1 MiB, and up to the default | 28 |
+| The default, 4 MiB, or larger | 64 |
+
+Shorter files gain too. When 64 jobs write a 2 GiB build of files from 1 to 4,096 blocks again, the
+default index misses 0.5% of it. It misses 1.2% to 1.6% if 64 jobs also wrote the build before, and
+took its files in another order.
 
 Finding duplicates is a best effort. These may be stored again:
 - An old run with no sample of its own. A sample only leads to where it was last written.
-- A piece of a run that has no sample, and was written pages apart from the rest.
+- The blocks before a run's first sample, if they were first written pages apart from it, or if over
+  1,024 blocks are written before it comes by.
+- Likewise, the blocks between a break in a run and its next sample. A break is a block of zeros, a
+  changed block, one that other runs have too, or a jump in address. It matters when the run was
+  last written among many jobs' blocks: 64 jobs then miss 1.5% to 1.8% if one block in 100 is a
+  break, and 10% if each call goes somewhere else.
 - A block whose copy's count was once full. That copy needn't be shared again when its count falls,
   and isn't merged with the fresh one.
-- Some blocks when many old runs are rewritten at once: about 1% if 16 writers have runs of 200
-  blocks, and far more with over 32 writers, or fewer with an index under 1 MiB.
+- Far more of the runs that have breaks, if there are more jobs than the index serves.
 
 Writing one block costs at most one data write. It usually takes one comparison or none. A page of
 the index is written once in some 300 blocks, and read as often in a long run. Short runs among new
-blocks can take a read for every 10 blocks or so. The most that one block can set off is 34 page
-reads, 65 page writes and 1,026 comparisons, however much the device holds.
+blocks, and runs that many jobs wrote at once, can take a read for every 10 blocks or so. The most
+that one block can set off is 34 page reads, 65 page writes and 1,026 comparisons, however much the
+device holds.
 
 ## Speed
 Most of the time goes on fetching stored blocks from memory, so calls of several blocks are quickest.
-Each copy remembers which came after it, and a write compares up to eight blocks with those guesses
-at once, as it hashes them. The index still decides what's shared. A wrong guess wastes one
-comparison, on top of those above, and `work()` leaves it out.
+A write guesses that the same copies will come next as last time, and compares up to eight blocks
+with them at once, as it hashes them. A wrong guess wastes one comparison, on top of those above,
+and `work()` leaves it out.
 
 bench/day.stet is a build server's day, which writes 32 GiB in calls of 1 to 32 blocks and reads a
-quarter of it back. The device takes 5.7 s for that on one core, which is 0.58 µs to write a block
-and 0.42 µs to read one. The program's peak is 2,437 MiB, of which 2,348 MiB is the data.
+quarter of it back. The device takes 4.1 s for that on one core, which is 0.42 µs to write a block
+and 0.28 µs to read one. The program's peak is 2,431 MiB, of which 2,348 MiB is the data.
 
 These are from bench/main.stet. Each row writes 262,144 blocks (1 GiB), one at a time, to a device
-that holds another GiB and has a 1 MiB index. The system takes some 0.5 µs more the first time that
-a block of the storage is used, or longer if it has no huge pages.
+that holds another GiB and has a 1 MiB index. Each block goes to the next address, whoever writes
+it, so several writers' runs break at every block. The system takes some 0.5 µs more the first time
+that a block of the storage is used, or longer if it has no huge pages.
 
 | Writes | Time for each | Duplicates missed |
 |-|-:|-:|
-| New blocks | 0.9 µs | |
+| New blocks | 0.6 µs | |
 | Recent duplicates | 0.3 µs | 0 |
-| One old run | 0.6 µs | 0 |
-| Old runs, by 16 writers at once | 0.8 µs | 0.02% |
-| Old runs that 16 writers left in bursts | 0.8 µs | 0.05% |
-| Old runs of 128 blocks, shuffled | 0.8 µs | 1.4% |
-| Old runs, by 64 writers at once | 1.3 µs | 30% |
-| Old blocks, shuffled | 3.0 µs | 37% |
+| One old run | 0.5 µs | 0 |
+| Old runs, by 16 writers at once | 0.7 µs | 0.02% |
+| Old runs that 16 writers left in bursts | 0.5 µs | 0 |
+| Old runs of 128 blocks, shuffled | 0.6 µs | 1.4% |
+| Old runs, by 64 writers, which is more than this index serves | 1.1 µs | 30% |
+| Old blocks, shuffled | 2.8 µs | 37% |
 
 ## What's proved
 These hold whatever the index says and whatever is guessed, so a fingerprint that collides or is
@@ -128,8 +150,11 @@ stale can't harm your data.
 That duplicates are found is only tested: a device that shared nothing would meet all the claims on
 `write`. tests/old_runs.tests has old runs. tests/whole_runs.tests draws files that are written
 again in any order, at any age, by several writers, or after their pieces were in temporary files.
-test/reach.stet has how far back runs are found, for one writer and for 16. The other speeds and
-shares of misses above were measured, and no test holds them.
+test/jobs.stet has 64 jobs write an old build again, and bench/long_runs.stet, which a script runs,
+draws the jobs, their calls and their turns. test/served.stet has the jobs that each index serves,
+and the build of mixed sizes. test/reach.stet has how far back runs are found. The other speeds and
+shares of misses above were measured, and no test holds them. The 1% is for a whole build: which
+blocks are samples depends on their bytes, so a single run can lose more.
 
 It's also only tested that `work()` counts all that it should, that the scan gives the same
 fingerprints as hashing one block does, and that the map frees its empty stretches.
