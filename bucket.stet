@@ -1,6 +1,5 @@
 // A few fingerprints, each with a number, in the order they were last put in.
 
-import arrays
 import ./fingerprint { Fingerprint }
 
 pub const ways = 16
@@ -116,10 +115,16 @@ pub type Tail { lows: [u16; ways], values: [u32; ways] }
 
 fn high_half(tag: u32) -> u16 { u16(tag >> 16) }
 
-pub inline fn Bucket.head(self) -> Head { Head { highs: arrays.map(@tags, high_half) } }
+pub inline fn Bucket.head(self) -> Head {
+  var highs = [u16(0); ways]
+  for way in 0..ways { highs[way] = high_half(@tags[way]) }
+  Head { highs }
+}
 
 pub inline fn Bucket.tail(self) -> Tail {
-  Tail { lows: arrays.map(@tags, tag => u16.wrap(tag)), values: @values }
+  var lows = [u16(0); ways]
+  for way in 0..ways { lows[way] = u16.wrap(@tags[way]) }
+  Tail { lows, values: @values }
 }
 
 pub inline fn Bucket.join(head: Head, tail: Tail) -> Bucket {
