@@ -1,9 +1,7 @@
 # Notes
 
 ## Open questions about the spec
-- **Does a block of zeros, or one that other files have too, end a "run of 4,096 blocks"?** It's
-  taken to, for a build that many jobs wrote. If one block in 100 is such a block, 64 jobs store
-  1.5% to 1.8% of that build again. After a build that was written in order, it's still under 1%.
+None.
 
 ## Rules that must always hold
 1. I read back what I last wrote at an address, however jobs' writes are mixed, and zeros if I wrote
@@ -22,11 +20,21 @@
 9. A call that's refused for its size or its address changes nothing, and no call panics with a
    write half done.
 10. With the default index or a larger one, an old build that up to 64 jobs write again is shared,
-    all but 1% at most, if its runs have 4,096 blocks or more and the calls have 1 to 32.
+    all but 1% at most, if its runs have 4,096 blocks or more and the calls have 1 to 32. A block
+    of zeros, or one that other files have too, ends a run.
+11. After any crash, a kept device opens as one whole flush, never a mixture, and never older than
+    the last that succeeded.
+12. Open never gives me bytes that I didn't write, whatever has happened to the folder. If a file is
+    altered, cut short or removed, it refuses and changes nothing, or gives exactly the last flush.
+13. An opened device keeps every rule of a new one, and has forgotten no old runs.
+14. A flush that fails leaves the device as it was, and the next that succeeds saves everything.
+15. One device has a folder at a time, and the package reaches no other folder.
+16. A flush needs no free physical blocks. Over a device's life, flushes write at most three times
+    the blocks written or discarded and the index's size for each flush, and the folder doesn't keep
+    growing.
 
 ## Other rules that a user would notice
-- The storage never fails, and the device doesn't outlive its process, so there's no flush and no
-  reopening.
+- Only create, flush and open touch the disk, so the other calls never fail because of it.
 - The blocks before an old run's first sample are stored before they're shared. So physical use can
   fall during a write.
 - A freed copy is forgotten: writing its bytes again stores them again.
