@@ -124,6 +124,12 @@ pub fn Mapping.make_private(edit self, address: Int) -> CopyId? {
   id
 }
 
+pub fn Mapping.start_changes(edit self) {
+  claim @capacity == old @capacity and @copies.items() == (old @copies).items()
+
+  @copies.start_changes()
+}
+
 pub spec fn is_changed_at(before: [CopyId], after: [CopyId], address: Int, id: CopyId) -> Bool {
   after.size == before.size and every at in 0..after.size {
     after[at] == if at == address { id } else { before[at] }

@@ -3,13 +3,21 @@
 
 must only panic explicitly
 
+import ./change_set { ChangeSet }
+
 const chunk_size = 1024
+
+// Changes are noted for groups of this many items, so the notes take 8 bytes for each chunk.
+pub const group_size = 16
 
 type Chunk { items: [u32; chunk_size], used: Int }
   claim @used == @items.count(item => item != 0)
 
-pub type SparseList { chunks: List<Box<Chunk>?>, pub readonly size: Size }
-  where chunks.size == size.ceil_div(chunk_size)
+pub type SparseList {
+  chunks: List<Box<Chunk>?>,
+  pub readonly size: Size,
+  pub readonly changed_groups: ChangeSet = ChangeSet(),
+} where chunks.size == size.ceil_div(chunk_size)
 
 pub fn SparseList.new(size: Size) -> SparseList {
   claim result.size == size and every item in result.items() { item == 0 }
@@ -43,7 +51,14 @@ pub inline fn SparseList.replace(edit self, at: Int, item: u32) -> u32 {
   previous = replace(edit chunk.items[at % chunk_size], item)
   chunk.used += Int(item != 0) - Int(previous != 0)
   if chunk.used == 0 { place = none }
+  @changed_groups.add(at / group_size)
   previous
+}
+
+pub fn SparseList.start_changes(edit self) {
+  claim @size == old @size and @items() == (old self).items()
+
+  @changed_groups.start(@size.ceil_div(group_size))
 }
 
 fn new_chunk() -> Box<Chunk> { Box.of(Chunk { items: [0; chunk_size], used: 0 }) }

@@ -1,6 +1,7 @@
 // Simulated storage: numbered blocks in memory, with a count of the work that's done on them.
 
 import ./block { block_size, zeros }
+import ./change_set { ChangeSet }
 import ./counter { add_one }
 
 // There's a block for each number that a copy can have.
@@ -13,6 +14,7 @@ pub type Storage {
   pub readonly size: BlockCount,
   pub readonly writes: Int = 0,
   pub readonly comparisons: Int = 0,
+  pub readonly changed: ChangeSet = ChangeSet(),
 } where bytes.size % block_size == 0
 
 pub fn Storage.new(size: BlockCount) -> Storage {
@@ -43,7 +45,14 @@ pub fn Storage.write(edit self, number: Int, data: [u8]) {
     @bytes.extend(data)
   }
 
+  @changed.add(number)
   add_one(edit @writes)
+}
+
+pub fn Storage.start_changes(edit self) {
+  claim @has_same_blocks(old self)
+
+  @changed.start(@size)
 }
 
 // Compares every byte of a stored block with the data, unless that's been done and they were equal.

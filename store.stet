@@ -105,6 +105,15 @@ pub fn Store.merge(edit self, address: Int, hint: CopyId) -> Bool {
   true
 }
 
+// Forgets which addresses and copies have changed, and notes those that do from now on.
+pub fn Store.start_changes(edit self) {
+  claim @size() == (old self).size() and @mapping.capacity == (old @mapping).capacity
+  claim every address in 0..@size() { @contents(address) == (old self).contents(address) }
+
+  @mapping.start_changes()
+  @storage.start_changes()
+}
+
 // Whether the copy has these bytes. It's true of no_copy, which stands for nothing known.
 pub spec fn Store.is_in(self, data: [u8], id: CopyId) -> Bool {
   id == no_copy or (id < @storage.size and @storage.block(id) == data)

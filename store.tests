@@ -71,3 +71,17 @@ test "whatever is hinted, it holds what a plain list of blocks does" (steps: Lis
     for address, byte in model { expect store.contents(address) == filled(byte) }
   }
 }
+
+test "it notes the copies that are written, and the groups of addresses that change" {
+  var store = Store(100, 5)
+  for address in [0, 20, 40] { _ = store.write(address, filled(u8(address + 1)), no_copy) }
+  store.start_changes()
+  expect store.write(99, filled(1), 1) == 1
+  store.clear(20)
+  expect store.storage.changed.list().is_empty()
+
+  // This is written in place, though it has the hinted copy.
+  expect store.write(40, filled(7), 3) == 3
+  expect store.storage.changed.list() == [3]
+  expect store.mapping.copies.changed_groups.list() == [1, 6]
+}

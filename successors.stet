@@ -2,12 +2,14 @@
 // run before it's been hashed, so that they can be compared meanwhile. It also carries a run on
 // where the index finds no copy.
 
+import ./change_set { ChangeSet }
 import ./mapping { Capacity, CopyId, Mapping, no_copy }
 
 pub type Successors {
   next: List<CopyId>,
   // Guessing stops until it would have been right, as a wrong guess costs a read.
   was_wrong: Bool = false,
+  pub readonly changed: ChangeSet = ChangeSet(),
 }
   claim every method { @capacity() == (old self).capacity() }
 
@@ -33,6 +35,7 @@ pub fn Successors.note(edit self, id: CopyId, next: CopyId) {
   if id == no_copy { return }
   guessed = replace(edit @next[id], next)
   if guessed != no_copy { @was_wrong = guessed != next }
+  if guessed != next { @changed.add(id) }
 }
 
 // This is for a copy that has new bytes.
@@ -40,7 +43,10 @@ pub fn Successors.forget(edit self, id: CopyId) {
   require id <= @capacity()
 
   @next[id] = no_copy
+  @changed.add(id)
 }
+
+pub fn Successors.start_changes(edit self) { @changed.start(@next.size) }
 
 // Guesses the copies that come after one, for as long as they could be shared. Returns how many it
 // guessed.

@@ -24,3 +24,13 @@ test "after a wrong guess there are none, until one would have been right" {
   successors.note(1, 3)
   expect successors.guess(1, mapping, edit guesses) == 1
 }
+
+test "it notes the copies whose successors change" {
+  var successors = Successors(4)
+  for id in 1..=3 { successors.note(u32(id), 4) }
+  successors.start_changes()
+  successors.note(1, 4)
+  successors.note(2, 1)
+  successors.forget(3)
+  expect successors.changed.list() == [2, 3]
+}
