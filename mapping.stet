@@ -50,6 +50,60 @@ pub fn Mapping.new(addresses: Size, capacity: Capacity) -> Mapping {
   Mapping { copies: SparseList(addresses), references: [0], free: [], capacity, mapped: 0 }
 }
 
+// Works out the counts and the free copies for a map that was saved. Returns none if it has a copy
+// that there's no room for, or one with too many addresses.
+pub fn Mapping.restore(take copies: SparseList, capacity: Capacity) -> Mapping? {
+  claim if result is some(restored) {
+    restored.capacity == capacity
+      and restored.references.size <= capacity + 1
+      and restored.copies.items() == (old copies).items()
+  }
+
+  (references, mapped) = try count_references(copies, capacity)
+
+  // The lowest is handed out first.
+  var free = List<CopyId>()
+  for id in reverse 1..references.size {
+    invariant every each in free { id <= each < references.size }
+    invariant every later in id..references.size {
+      free.count(each => each == later) == Int(references[later] == 0)
+    }
+
+    invariant references.size - id - free.size == references[id..].count(count => count != 0)
+
+    proof count_range(free, each => each == id)
+    if references[id] == 0 { free.push(u32(id)) }
+  }
+
+  Mapping { copies, references, free, capacity, mapped }
+}
+
+// Returns each copy's count, and their total.
+fn count_references(copies: SparseList, capacity: Capacity) -> (List<u8>, Int)? {
+  claim if result is some((counts, total)) {
+    counts.size <= capacity + 1 and are_counts(counts, total, copies.items())
+  }
+
+  var references: List<u8> = [0], mapped = 0, done = 0
+  loop {
+    invariant 0 <= mapped <= done <= copies.size and references.size <= capacity + 1
+    invariant are_counts(references, mapped, copies.items()[..done])
+    decreases copies.size - done
+
+    address = copies.next_nonzero(done)
+    proof zeros_add_nothing(references, mapped, copies.items(), done, address)
+    if address == copies.size { return (references, mapped) }
+    id = copies.get(address)
+    if id > capacity or references.get(id) == max_references { return none }
+    spec before = references
+    references.grow_to(Int(id) + 1, 0)
+    references[id] += 1
+    proof one_more_is_counted(before, references, mapped, copies.items(), address)
+    mapped += 1
+    done = address + 1
+  }
+}
+
 // The number of copies that somebody refers to.
 pub fn Mapping.used(self) -> Int { @references.size - 1 - @free.size }
 
@@ -133,5 +187,33 @@ pub fn Mapping.start_changes(edit self) {
 pub spec fn is_changed_at(before: [CopyId], after: [CopyId], address: Int, id: CopyId) -> Bool {
   after.size == before.size and every at in 0..after.size {
     after[at] == if at == address { id } else { before[at] }
+  }
+}
+
+// Whether each copy's count, and the total, are those of these addresses' copies.
+spec fn are_counts(references: [u8], total: Int, ids: [CopyId]) -> Bool {
+  references.size >= 1
+    and references[0] == 0
+    and total == ids.count(id => id != no_copy)
+    and (every id in ids { id < references.size })
+    and every id in 1..references.size { references[id] == ids.count(each => each == id) }
+}
+
+proof fn zeros_add_nothing(references: [u8], total: Int, ids: [CopyId], from: Int, to: Int) {
+  require 0 <= from <= to <= ids.size, every at in from..to { ids[at] == no_copy }
+  require are_counts(references, total, ids[..from])
+  claim are_counts(references, total, ids[..to])
+
+  if from < to { zeros_add_nothing(references, total, ids, from, to - 1) }
+}
+
+proof fn one_more_is_counted(before: [u8], after: [u8], total: Int, ids: [CopyId], at: Int) {
+  require 0 <= at < ids.size, ids[at] != no_copy, are_counts(before, total, ids[..at])
+  require after.size == max(before.size, ids[at] + 1)
+  require every id in 0..after.size { after[id] == (before.get(id) else 0) + Int(id == ids[at]) }
+  claim are_counts(after, total + 1, ids[..at + 1])
+
+  prove every id in before.size..after.size { ids[..at].count(each => each == id) == 0 } by {
+    count_range(ids[..at], each => each == id)
   }
 }

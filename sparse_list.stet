@@ -39,6 +39,17 @@ pub inline fn SparseList.skip_zeros(self, at: Int) -> Int {
   if @chunks[at / chunk_size] is none { min(@size, (at / chunk_size + 1) * chunk_size) } else { at }
 }
 
+// The first position from this one on whose item isn't zero, or else the size.
+pub fn SparseList.next_nonzero(self, from: Int) -> Int {
+  require 0 <= from <= @size
+  claim from <= result <= @size and every skipped in from..result { @get(skipped) == 0 }
+  claim result == @size or @get(result) != 0
+
+  var at = from
+  while at < @size and @get(at) == 0 { at = max(at + 1, @skip_zeros(at)) }
+  at
+}
+
 // Returns the item that was there.
 pub inline fn SparseList.replace(edit self, at: Int, item: u32) -> u32 {
   require 0 <= at < @size

@@ -23,3 +23,10 @@ test "an empty chunk is skipped in one step" {
   sparse = SparseList(chunk_size + 5)
   expect sparse.skip_zeros(1) == chunk_size and sparse.skip_zeros(chunk_size) == sparse.size
 }
+
+test "it finds the next item that isn't zero, past empty chunks" {
+  var list = SparseList(5000)
+  for at in [3, 1023, 4096] { _ = list.replace(at, 1) }
+  expect [0, 3, 4, 1024, 4097, 5000].map(from => list.next_nonzero(from))
+    == [3, 3, 1023, 4096, 5000, 5000]
+}

@@ -49,6 +49,13 @@ pub fn Storage.write(edit self, number: Int, data: [u8]) {
   add_one(edit @writes)
 }
 
+pub fn Storage.reset_work(edit self) {
+  claim @has_same_blocks(old self) and @writes == 0 and @comparisons == 0
+
+  @writes = 0
+  @comparisons = 0
+}
+
 pub fn Storage.start_changes(edit self) {
   claim @has_same_blocks(old self)
 

@@ -5,8 +5,9 @@
 
 must only panic explicitly
 
-import ./block { block_size, zeros }
+import ./block { block_size, is_zero, zeros }
 import ./mapping { Capacity, CopyId, Mapping, no_copy }
+import ./sparse_list { SparseList }
 import ./storage { Storage }
 
 // A copy's number is its block on the storage. The block for no_copy is never written, so it reads
@@ -23,6 +24,35 @@ pub fn Store.new(addresses: Size, capacity: Capacity) -> Store {
   claim every address in 0..addresses { result.contents(address) == zeros }
 
   Store { mapping: Mapping(addresses, capacity), storage: Storage(capacity + 1) }
+}
+
+// Puts a store together from a map and blocks that were saved. Returns none if they'd break one of
+// its rules.
+pub fn Store.restore(take copies: SparseList, take storage: Storage) -> Store? {
+  require storage.size > 0
+  claim if result is some(restored) {
+    restored.mapping.copies.items() == (old copies).items()
+      and restored.storage.has_same_blocks(old storage)
+      and restored.storage.writes == 0
+      and restored.storage.comparisons == 0
+  }
+
+  storage.reset_work()
+  mapping = try Mapping.restore(copies, storage.size - 1)
+  if not is_zero(storage.block(no_copy)) { return none }
+  for id, count in mapping.references {
+    invariant every earlier in 0..id {
+      mapping.references[earlier] == 0 or storage.block(earlier) != zeros
+    }
+
+    if count > 0 and is_zero(storage.block(id)) { return none }
+  }
+
+  prove every id in mapping.copies.items() { id == no_copy or mapping.references[id] > 0 } by {
+    count_range(mapping.copies.items(), each => each == id)
+  }
+
+  Store { mapping, storage }
 }
 
 // The number of addresses.

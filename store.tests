@@ -85,3 +85,27 @@ test "it notes the copies that are written, and the groups of addresses that cha
   expect store.storage.changed.list() == [3]
   expect store.mapping.copies.changed_groups.list() == [1, 6]
 }
+
+// The copies are by address, and the bytes fill the blocks from no_copy's on.
+fn restored(copies: [CopyId], bytes: [u8]) -> Store? {
+  var map = SparseList(copies.size), storage = Storage(bytes.size)
+  for address, id in copies { _ = map.replace(address, id) }
+  for id, byte in bytes { storage.write(id, filled(byte)) }
+  Store.restore(map, storage)
+}
+
+test "a restored store has exact counts, and hands out just the copies that nobody has" {
+  var store = restored([4, 0, 2, 4], [0, 9, 2, 0, 4, 0]) else panic("it breaks no rule")
+  expect store.mapping.references == [0, 0, 1, 0, 2] and store.storage.writes == 0
+  expect store.mapping.mapped == 3 and store.mapping.used() == 2
+  expect store.write(0, filled(7), no_copy) == 1 and store.write(1, filled(8), no_copy) == 3
+  expect [0, 1, 2, 3].map(address => store.contents(address)[0]) == [7, 8, 2, 4]
+}
+
+test "what would break a rule isn't restored" {
+  expect restored(List.filled(max_references, u32(1)), [0, 1]) is not none
+  expect restored(List.filled(max_references + 1, u32(1)), [0, 1]) is none
+  expect restored([2], [0, 1]) is none
+  expect restored([1], [0, 0]) is none
+  expect restored([0], [1, 1]) is none
+}
