@@ -1,5 +1,6 @@
 // A few fingerprints, each with a number, in the order they were last put in.
 
+import bytes { Bytes }
 import ./fingerprint { Fingerprint }
 
 pub const ways = 16
@@ -8,6 +9,7 @@ pub const bucket_bytes = ways * entry_bytes
 
 // An entry keeps only a fingerprint's low bits, as its tag. The high ones choose the bucket.
 pub type Bucket { tags: [u32; ways], values: [u32; ways] }
+pub Bucket is Bytes
 
 pub fn Bucket.new() -> Bucket {
   claim result.size() == 0

@@ -224,7 +224,7 @@ pub fn Device.work(self) -> Work {
   Work {
     data_writes: @store.storage.writes,
     comparisons: @store.storage.comparisons,
-    index_writes: @index.history.writes(),
+    index_writes: @index.history.writes() - @index.history.restored,
     index_reads: @index.history.reads,
   }
 }

@@ -4,7 +4,7 @@
 import ./bucket { Bucket, bucket_bytes }
 import ./fingerprint { Fingerprint }
 
-pub type HashTable { buckets: List<Bucket> } where buckets.size > 0
+pub type HashTable { pub readonly buckets: List<Bucket> } where buckets.size > 0
   claim every pub method { @buckets.size == (old @buckets).size }
 
 // Makes the largest table that fits in that many bytes.
@@ -31,4 +31,11 @@ pub fn HashTable.get(self, fingerprint: Fingerprint) -> u32? {
 
 pub fn HashTable.put(edit self, fingerprint: Fingerprint, value: u32) {
   @bucket(fingerprint).put(fingerprint, value)
+}
+
+// Puts back a bucket that was saved. Returns false if the table has no such place.
+pub fn HashTable.restore(edit self, place: Size, saved: Bucket) -> Bool {
+  if place >= @buckets.size { return false }
+  @buckets[place] = saved
+  true
 }

@@ -12,6 +12,11 @@ pub type Slot = u32
 // That many pages, which are 16 TiB, use every slot.
 pub const max_pages = 1 << 32
 
+pub type PageCount = Int where it >= 0
+
+// No device lives to write this page, and one that had would still be far from overflowing.
+pub type SavedNumber = Int where 0 <= it < 1 << 62
+
 // The ring stands for a block of storage for each page, but only takes memory for the entries.
 pub type History {
   ring: List<PackedPage>,
@@ -20,6 +25,9 @@ pub type History {
   open: Page,  // This one is still being filled, and isn't on the storage yet.
   open_number: Int = 0,
   open_slot: Slot = 0,
+  // How many pages had been written at the last flush, and when the device was opened.
+  pub readonly flushed: PageCount = 0,
+  pub readonly restored: PageCount = 0,
   // How many entries have been added to the open page, up to the fewest that could fill it.
   added: ProofOnly<Int> = proof_only(0),
 }
@@ -79,6 +87,42 @@ pub fn History.read(edit self, number: Int) -> Page? {
   if not max(0, @open_number - @size) <= number < @open_number { return none }
   add_one(edit @reads)
   @ring[number % @size].unpack()
+}
+
+// How many of the pages from that number on are still in the ring.
+pub fn History.kept_since(self, number: PageCount) -> Size {
+  claim result <= @size and result <= @writes()
+
+  min(@ring.size, max(0, @open_number - number))
+}
+
+// Gives those pages, oldest first, each with its number.
+pub fn History.each_since<E>(self, from: PageCount, f: fn(Int, PackedPage) fails E) fails E {
+  for number in @open_number - @kept_since(from)..@open_number { f(number, @ring[number % @size]) }
+}
+
+pub fn History.pack_open(self) -> PackedPage { @open.pack() }
+
+pub fn History.start_changes(edit self) { @flushed = @open_number }
+
+// Puts back a page that was saved. The first needn't be page 0, since the ring may have gone round.
+pub fn History.restore(edit self, number: SavedNumber, take saved: PackedPage) {
+  @open_number = max(@open_number, number + 1)
+  @open_slot = u32(@open_number % @size)
+  while @ring.size < min(@open_number, @size) { @ring.push(Page().pack()) }
+  @ring[number % @size] = saved
+}
+
+pub fn History.restore_open(edit self, saved: PackedPage) {
+  @open = saved.unpack()
+  @added = proof_only(ways)
+}
+
+pub fn History.reset_work(edit self) {
+  claim @reads == 0 and @restored == @writes()
+
+  @reads = 0
+  @restored = @open_number
 }
 
 // An entry adds at most 1 to this, and a page that's written stands for `ways` of it. So even

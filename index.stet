@@ -6,14 +6,15 @@
 // written around it. Each page that's of use has the next one read, so the run is followed to its
 // end.
 
+import bytes as binary { Bytes }
 import ./block { block_size }
-import ./bucket { entry_bytes }
+import ./bucket { Bucket, entry_bytes }
 import ./fingerprint { Fingerprint }
 import ./hash_table { HashTable }
-import ./history { History }
+import ./history { History, PageCount, SavedNumber }
 import ./mapping { CopyId }
 import ./misses { Misses, Placement, are_below }
-import ./page { typical_entries }
+import ./page { PackedPage, typical_entries }
 import ./page_cache { PageCache }
 
 const sample_rate = 32
@@ -190,6 +191,70 @@ fn Index.look_back(
 
     if gap > max_gap { return }
   }
+}
+
+// What the index is saved as.
+pub type Piece =
+  | recent(Size, Bucket)
+  | samples(Size, Bucket)
+  | page(SavedNumber, PackedPage)
+  | open_page(PackedPage)
+  | cached(List<Int>)
+  | misses(List<misses.Write>, Int)
+
+pub Piece is Bytes
+
+// Gives all that's in its memory, and the history's pages from that number on. A bucket that has
+// had an entry is never empty again, so the empty ones are left out.
+pub fn Index.save<E>(self, from: PageCount, put: fn(Piece) fails E) fails E {
+  for place, each in @recent.buckets {
+    if each.size() > 0 { put(:recent(place, each)) }
+  }
+
+  for place, each in @samples.buckets {
+    if each.size() > 0 { put(:samples(place, each)) }
+  }
+
+  @history.each_since(from, (number, packed) => {
+    put(:page(SavedNumber.of(number) else panic("no device lives that long"), packed))
+  })
+
+  put(:open_page(@history.pack_open()))
+  put(:cached(@cache.oldest_first()))
+  put(:misses(@misses.ring, @misses.next))
+}
+
+// Takes the pieces in the order they were saved. Returns false for one that no index of this size
+// could have given, on a device with that many addresses.
+pub fn Index.restore(edit self, piece: Piece, addresses: Size) -> Bool {
+  claim @misses.address_limit <= max((old @misses).address_limit, addresses)
+
+  match piece {
+    :recent(place, saved) => return @recent.restore(place, saved)
+    :samples(place, saved) => return @samples.restore(place, saved)
+    :page(number, saved) => @history.restore(number, saved)
+    :open_page(saved) => @history.restore_open(saved)
+    :cached(numbers) => @restore_cache(numbers)
+    :misses(ring, next) => @misses = Misses.restore(ring, next, addresses) else return false
+  }
+
+  true
+}
+
+// A page that the ring no longer has is left out.
+fn Index.restore_cache(edit self, numbers: [Int]) {
+  @cache.clear()
+  for number in numbers {
+    if @history.read(number) is some(loaded) { @cache.insert(number, loaded) }
+  }
+}
+
+pub fn Index.start_changes(edit self) { @history.start_changes() }
+
+pub fn Index.reset_work(edit self) {
+  claim @history.reads == 0 and @history.restored == @history.writes()
+
+  @history.reset_work()
 }
 
 // Whether it has read at most that many pages and added to none, and each lead that was added to

@@ -45,3 +45,45 @@ test "once the ring has gone round, it still finds old runs, but not the oldest"
   for n in 200_000..200_500 { _ = find(edit index, n) }
   for n in 200_500..202_000 { expect find(edit index, n) == u32(n) }
 }
+
+fn save_to(edit other: Index, index: Index, from: PageCount) {
+  index.save(from, piece => {
+    read_back = binary.try_decode<Piece>(binary.encode(piece)) else panic("it was just written")
+    expect other.restore(read_back, 1)
+  })
+}
+
+fn pieces(index: Index) -> List<Piece> {
+  var all = List<Piece>()
+  index.save(0, piece => all.push(piece))
+  all
+}
+
+// The ring goes round before the first save, between the two, or not at all.
+test "what was saved, and then what has changed, gives the same index" {
+  (first, more) = each((0, 100), (30_000, 30_000), (30_000, 260_000), (260_000, 1000))
+  var index = index_of_blocks(first), restored = Index(min_bytes)
+  save_to(edit restored, index, 0)
+  index.start_changes()
+  for n in first + 1..=first + more {
+    index.note_write(Placement { address: 0, fingerprint: print_of(n), id: u32(n) }, 0)
+  }
+
+  old_run = max(1, first + more - 20_000)
+  for n in old_run..old_run + 500 { _ = find(edit index, n) }
+
+  // A flush that failed late may have its pieces saved again by the next.
+  for _ in 0..each(1, 2) { save_to(edit restored, index, index.history.flushed) }
+  expect binary.encode(pieces(restored)) == binary.encode(pieces(index))
+  for n in old_run + 500..old_run + 3000 { expect find(edit restored, n) == find(edit index, n) }
+}
+
+test "a piece that doesn't fit the index or the device is refused" {
+  var index = Index(min_bytes), ring = copy index.misses.ring
+  expect not index.restore(:recent(index.recent.buckets.size, Bucket()), 5)
+  expect not index.restore(:samples(index.samples.buckets.size, Bucket()), 5)
+  expect not index.restore(:misses(ring[1..], 0), 5)
+  expect not index.restore(:misses(ring, each(-1, ring.size)), 5)
+  ring[7] = misses.Write { address: 5, fingerprint: 1, id: 1, is_miss: true }
+  expect not index.restore(:misses(ring, 0), 5) and index.restore(:misses(ring, 0), 6)
+}

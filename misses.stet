@@ -4,6 +4,7 @@
 // have been stored again. They're looked for in each page that's read, so that they can be shared
 // after all.
 
+import bytes as binary { Bytes }
 import ./fingerprint { Fingerprint }
 import ./mapping { CopyId, no_copy }
 import ./page { Page }
@@ -17,14 +18,14 @@ pub data Placement { address: Int, fingerprint: Fingerprint, id: CopyId }
 
 pub const bytes = window * 24
 
-type Write { address: Int, fingerprint: Fingerprint, id: CopyId, is_miss: Bool }
+pub data Write is Bytes { address: Int, fingerprint: Fingerprint, id: CopyId, is_miss: Bool }
 
 const no_write = Write { address: 0, fingerprint: 0, id: no_copy, is_miss: false }
 
 // A ring with an entry for each write, until it becomes a lead.
 pub type Misses {
-  ring: List<Write>,
-  next: Int = 0,
+  pub readonly ring: List<Write>,
+  pub readonly next: Int = 0,
   // It's above every address that has been noted, so it shows that a lead is on the device.
   pub readonly address_limit: ProofOnly<Int> = proof_only(0),
 }
@@ -32,6 +33,15 @@ pub type Misses {
   claim @ring.size == window and 0 <= @next < window
 
 pub fn Misses.new() -> Misses { Misses { ring: List.filled(window, no_write) } }
+
+// Returns none unless it's a whole ring of writes to a device with that many addresses.
+pub fn Misses.restore(ring: [Write], next: Int, addresses: Size) -> Misses? {
+  claim if result is some(restored) { restored.address_limit == addresses }
+
+  if ring.size != window or not 0 <= next < window { return none }
+  if not ring.all(write => write.id == no_copy or 0 <= write.address < addresses) { return none }
+  Misses { ring: copy ring, next, address_limit: proof_only(addresses) }
+}
 
 pub inline fn Misses.note(edit self, written: Placement, is_miss: Bool) {
   proved require 0 <= written.address < Int.max_value()

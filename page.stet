@@ -1,6 +1,7 @@
 // The fingerprints of a few hundred blocks that were written one after another, each with its copy.
 // A page fills one block of storage. It's laid out as a hash table, so it can be searched as it is.
 
+import bytes { Bytes }
 import ./block { block_size }
 import ./bucket { Bucket, bucket_bytes, ways }
 import ./fingerprint { Fingerprint }
@@ -20,6 +21,8 @@ pub type PackedPage { sizes: [u8; bucket_count], words: List<u32> }
 
   // It's no larger than the page that it stands for, apart from the words that pad its end.
   claim 4 * (@words.size - ways) <= block_size
+
+pub PackedPage is Bytes
 
 pub fn Page.new() -> Page {
   claim result.buckets_hold_at_most(0)

@@ -49,6 +49,16 @@ pub fn PageCache.new(capacity: Size) -> PageCache {
 
 pub fn PageCache.bytes(self) -> Int { @capacity * entry_bytes }
 
+// The pages' numbers, from the one that was used longest ago.
+pub fn PageCache.oldest_first(self) -> List<Int> {
+  @latest_first.reversed().map(place => @numbers[place])
+}
+
+pub fn PageCache.clear(edit self) {
+  @numbers.clear()
+  @latest_first.clear()
+}
+
 // Where the page is in the order of use.
 inline fn PageCache.rank_of(self, number: Int) -> Int? {
   claim if result is some(rank) { 0 <= rank < @latest_first.size }
