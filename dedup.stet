@@ -2,20 +2,24 @@
 
 pub module
 
-part proofs/dedup
+part image, proofs/dedup
 
 // A panic would leave a write half done. This has every guard proved, here and in all the imports.
 must only panic explicitly
 
+import bytes as binary { Bytes }
 import ./block { is_zero, zeros }
 import ./counter
 import ./fingerprint { Fingerprint }
 import ./gather { gather }
+import ./history
 import ./index { Index }
 import ./mapping { CopyId, no_copy }
 import ./marks { Marks }
 import ./misses { Placement }
 import ./scan { Scan, max_blocks }
+import ./sparse_list { SparseList, group_size }
+import ./storage { Storage }
 import ./store { Store }
 import ./successors { Successors }
 

@@ -113,6 +113,11 @@ pub fn Mapping.can_share(self, id: CopyId) -> Bool {
   id < @references.size and 0 < @references[id] < max_references
 }
 
+// Whether the number, which may be any, is that of a copy that somebody refers to.
+pub fn Mapping.is_in_use(self, number: Size) -> Bool {
+  number < @references.size and @references[number] > 0
+}
+
 // Whether the address has a copy that no other address refers to.
 pub fn Mapping.is_sole_owner(self, address: Int) -> Bool {
   require 0 <= address < @copies.size
