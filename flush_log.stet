@@ -1,0 +1,92 @@
+// A file that flushes are added to, in frames that each have a checksum.
+//
+// A frame is its size in 4 bytes, its contents, and the CRC-64 of the sizes and contents of all the
+// frames so far. A size of 0 ends a flush, and the next starts at a new block of the disk, so that
+// a torn write can't harm the one before.
+
+must only panic explicitly
+
+import bytes { Bytes }
+import crc
+import io
+
+const size_bytes = 4
+const checksum_bytes = 8
+const disk_block = 4096
+
+// A frame is written once it has this much. No value is nearly as large, so none has twice as much.
+const frame_bytes = 1 << 20
+
+// Where a flush ended, and the checksum of all that's before that.
+pub data End { size: Size, checksum: u64 }
+
+pub const empty = End { size: 0, checksum: 0 }
+
+pub type Writer { file: io.File, end: End, frame: List<u8> }
+
+// The file has to end there.
+pub fn Writer.new(take file: io.File, end: End) -> Writer {
+  Writer { file, end, frame: List.filled(size_bytes, u8(0)) }
+}
+
+pub fn Writer.add<T: Bytes<bytes.Anywhere>>(edit self, value: T) fails io.Error {
+  bytes.encode_to(value, edit @frame)
+  if @frame.size >= frame_bytes { @write_frame() }
+}
+
+// Ends the flush. Once this succeeds, its bytes survive a power cut.
+pub fn Writer.finish(take self) -> End fails io.Error {
+  claim if succeeds { io.File.sync returned _ }
+
+  @write_frame()
+  @frame.grow_to((@end.size + size_bytes).round_up(disk_block) - @end.size, 0)
+  @write()
+  @file.sync()
+  (take @file).close()
+  @end
+}
+
+fn Writer.write_frame(edit self) fails io.Error {
+  if @frame.size <= size_bytes { return }
+  @frame.store_le32(0, u32.of(@frame.size - size_bytes) else panic("no value is that large"))
+  @end.checksum = crc.crc64(@end.checksum, @frame)
+  @frame.put_le64(@end.checksum)
+  @write()
+}
+
+fn Writer.write(edit self) fails io.Error {
+  size = Size.of(@end.size + @frame.size) else fail @file.error(:too_large)
+  @file.write_at(@end.size, @frame)
+  @end.size = size
+  @frame.clear()
+  @frame.grow_to(size_bytes, 0)
+}
+
+// Gives the contents of each frame up to that end, once its checksum has been checked. Returns
+// false if the file isn't as it was written, or if `accept` does. What's past the end is ignored.
+pub fn read(file: io.File, end: End, accept: fn([u8]) -> Bool) -> Bool fails io.Error {
+  if file.size() < end.size { return false }
+  var buffer = List<u8>(), at = 0, checksum = empty.checksum
+  while at < end.size {
+    decreases end.size - at
+
+    head = file.read_exact(at, size_bytes) else return false
+    size = Int(head.load_le32(0))
+    if size == 0 {
+      at = (at + size_bytes).round_up(disk_block)
+      continue
+    }
+
+    if size > 2 * frame_bytes { return false }
+    buffer.grow_to(size + checksum_bytes, 0)
+    if file.read_at(at + size_bytes, edit buffer[..size + checksum_bytes]) < size + checksum_bytes {
+      return false
+    }
+
+    checksum = crc.crc64(crc.crc64(checksum, head), buffer[..size])
+    if checksum != buffer.load_le64(size) or not accept(buffer[..size]) { return false }
+    at += size_bytes + size + checksum_bytes
+  }
+
+  at == end.size and checksum == end.checksum
+}
