@@ -1,0 +1,183 @@
+// Keeps a log of flushes in a folder, so that each is saved whole or not at all.
+//
+// The log's name says where the last flush ended, and has the checksum up to there. A flush takes
+// effect when the log is renamed, which is after its bytes are on the disk. So whatever a crash
+// leaves past that end is ignored, and a log that's cut short or changed can't pass for an earlier
+// flush. A flush that saves the whole device writes a new log, and then removes the old one.
+
+must only panic explicitly
+
+import grants
+import io
+import system { Disk }
+import ./flush_log { End, Writer }
+
+pub type Error = no_device | already_a_device | in_use | damaged | disk(io.Error)
+
+Error is Shown {
+  fn text(self) -> Text {
+    match self {
+      :no_device => "there's no device in the folder"
+      :already_a_device => "there's already a device in the folder"
+      :in_use => "the folder's device is in use"
+      :damaged => "the folder's device is damaged"
+      :disk(cause) => "{cause}"
+    }
+  }
+}
+
+// This file is locked by whoever has the folder. It's made before the first log, and is empty until
+// after it, so a log that's been removed can be told from a create that was interrupted.
+const lock_name = "dedup-device"
+const lock_text = "This folder has a dedup device. All of its dedup- files are needed.\n"
+
+const draft_name = "dedup-draft"
+const log_prefix = "dedup-log-"
+
+data Flush { number: Size, end: End }
+
+fn Flush.name(self) -> Text { "{log_prefix}{@number}-{@end.size}-{@end.checksum}" }
+
+fn Flush.from_name(name: Str) -> Flush? {
+  [number, size, checksum] = (try name.strip_prefix(log_prefix)).split('-').list() else return none
+  end = End { size: try Size.of(try size.to_int()), checksum: try checksum.to_u64() }
+  flush = Flush { number: try Size.of(try number.to_int()), end }
+  if flush.name() == name { flush } else { none }
+}
+
+// A crash can leave the old log beside a new one.
+fn latest_in(names: [Text]) -> Flush? {
+  names.filter_map(name => Flush.from_name(name)).max_by(flush => flush.number)
+}
+
+pub unique type Folder {
+  files: grants.Writable,
+  lock: io.File,
+  last: Flush?,          // The one that the log is named for.
+  begun: Flush? = none,  // A rename that failed may still have named it for this one.
+}
+
+// Takes a folder that has no device. It has one once a flush has taken effect.
+pub fn Folder.create(take files: grants.Writable) -> Folder fails Error | io.Error {
+  files.make_folders(".")
+
+  // The lock's file is never made again beside a log, since a device may have the one that's gone.
+  mode: system.OpenMode = if has_log(files) { :write } else { :open_or_create }
+  lock = take_lock(edit files, mode) else fail Error.already_a_device
+  if has_log(files) or lock.size() > 0 { fail Error.already_a_device }
+  files.sync_parent(lock_name)
+  Folder { files, lock, last: none }
+}
+
+// Takes a folder that has a device, and gives `accept` its frames, as `flush_log.read` does.
+pub fn Folder.open(take files: grants.Writable, accept: fn([u8]) -> Bool) -> Folder
+    fails Error | io.Error {
+  // This comes first, so that a device that's being created isn't taken for a damaged one.
+  had_log = has_log(files)
+  lock = take_lock(edit files, :write) else fail if had_log { Error.damaged } else { :no_device }
+  last = latest_in(files.readable.list_names("."))
+    else fail if lock.size() > 0 { Error.damaged } else { :no_device }
+  if not flush_log.read(files.open(last.name(), :read, none), last.end, accept) {
+    fail Error.damaged
+  }
+
+  Folder { files, lock, last }
+}
+
+fn has_log(files: grants.Writable) -> Bool fails io.Error {
+  names = files.readable.list_names(".") catch io.Error { reason: :missing, .. } { return false }
+  latest_in(names) is not none
+}
+
+// Returns none if its file is missing and isn't to be created.
+fn take_lock(edit files: grants.Writable, mode: system.OpenMode) -> io.File?
+    fails Error | io.Error {
+  lock = files.open(lock_name, mode, none) catch io.Error(e) {
+    if e.reason is :missing and mode is :write { return none }
+    fail e
+  }
+
+  match Disk.lock(lock.handle, 0, 1, :exclusive) {
+    :done => lock
+    :failed(:busy) => fail Error.in_use
+    :failed(reason) => fail lock.error(reason)
+  }
+}
+
+// Whether to save the whole device in a new log. That keeps the log to twice the device's size, and
+// as it drops at least as much as it writes, flushes write at most twice their changes in all.
+fn should_start_again(log_bytes: Size, changed_bytes: Int, whole_bytes: Int) -> Bool {
+  log_bytes + changed_bytes > 2 * whole_bytes
+}
+
+// Saves what `fill` adds. That's the whole device if it's passed true, and otherwise what has
+// changed since the last flush that succeeded. The sizes are the most that each could be.
+pub fn Folder.flush(
+  edit self,
+  changed_bytes: Int,
+  whole_bytes: Int,
+  fill: fn(edit Writer, Bool) fails io.Error,
+) fails Error | io.Error {
+  @tidy()
+  is_whole =
+    @last is not some(last) or should_start_again(last.end.size, changed_bytes, whole_bytes)
+  @save(is_whole, fill) catch e {
+    // This gives a full disk its space back. If it can't, the next flush tries again.
+    @tidy() catch _ {}
+    fail e
+  }
+
+  // While an old log is there, removing the new one would bring back an earlier flush.
+  if is_whole { @tidy() }
+  if @lock.size() == 0 { @mark() }
+}
+
+fn Folder.save(edit self, is_whole: Bool, fill: fn(edit Writer, Bool) fails io.Error)
+    fails io.Error {
+  (name, start) = if not is_whole and @last is some(last) {
+    (last.name(), last.end)
+  } else {
+    (Text(draft_name), flush_log.empty)
+  }
+
+  var writer = Writer(@files.open(name, if is_whole { :create_new } else { :write }, none), start)
+  fill(edit writer, is_whole)
+  end = writer.finish()
+  number = Size.of((@last?.number else 0) + 1) else panic("no device lives that long")
+  next = Flush { number, end }
+  @begun = next
+  @files.rename(name, next.name())
+  @last = next
+}
+
+// Removes all but the last flush to have taken effect. Fails with :damaged if someone else has
+// changed the folder so that it no longer has that.
+fn Folder.tidy(edit self) fails Error | io.Error {
+  names = @files.readable.list_names(".")
+  latest = latest_in(names)
+  if latest is not none and latest == @begun { @last = latest }
+  if latest != @last or not names.has(lock_name) { fail Error.damaged }
+  if names.has(draft_name) { @files.remove(draft_name) }
+  last = latest else return
+
+  for name in names {
+    if Flush.from_name(name) is some(other) and other != last {
+      // The flush that made the new log may have stopped before its name was on the disk.
+      @files.sync_parent(last.name())
+      @files.remove(name)
+    }
+  }
+
+  // Bytes whose sync failed can't just be written again. They have to be cut off first.
+  log = @files.open(last.name(), :write, none)
+  size = log.size()
+  if size < last.end.size { fail Error.damaged }
+  if size > last.end.size { log.resize(last.end.size) }
+}
+
+// This has a handle of its own, since one whose sync has failed can't be used again.
+fn Folder.mark(edit self) fails io.Error {
+  file = @files.open(lock_name, :write, none)
+  file.write_at(0, lock_text)
+  file.sync()
+}

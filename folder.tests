@@ -1,0 +1,92 @@
+import bytes
+import grants { fake_folder }
+import system { FakeDisk }
+
+with Fs, Disk, FileInfo, FileControl = FakeDisk.new()
+
+// A flush takes one block of the disk, so a log has room for two.
+fn flush(edit folder: Folder, number: Int) {
+  folder.flush(4096, 4096, (edit writer, _) => writer.add([number]))
+}
+
+// The numbers of the flushes that are in the log.
+fn read_log() -> List<Int> {
+  var numbers = List<Int>()
+  _ = Folder.open(fake_folder(), frame => {
+    numbers += bytes.try_decode<List<Int>>(frame) else return false
+    true
+  })
+
+  numbers
+}
+
+fn make(flushes: Int) -> Folder {
+  var folder = Folder.create(fake_folder())
+  for number in 1..=flushes { flush(edit folder, number) }
+  folder
+}
+
+fn log_name() -> Text {
+  (latest_in(Fs.files.keys()) else panic("there's a log")).name()
+}
+
+test "flushes are added to the log, until it would be over twice the whole" {
+  (flushes, kept) = each((1, 1), (2, 2), (3, 1), (4, 2), (5, 1))
+  _ = make(flushes)
+  expect read_log() == List.filled_by(kept, i => flushes - kept + i + 1)
+  expect Fs.files.keys().sorted() == [Text(lock_name), log_name()]
+}
+
+test "a folder has no device until its first flush" {
+  expect read_log() fails Error.no_device
+  _ = make(0)
+  expect read_log() fails Error.no_device
+  _ = make(1)
+  expect make(0) fails Error.already_a_device
+}
+
+test "a folder is in use until it's let go" {
+  var held: Folder? = make(each(0, 1, 3))
+  expect read_log() fails Error.in_use
+  expect make(0) fails Error.in_use
+  if edit held is some(folder) { flush(edit folder, 9) }
+  held = none
+  expect read_log().last() == 9
+}
+
+test "a folder that has lost either file is damaged, and still has a device" {
+  _ = make(2)
+  name = each(Text(lock_name), log_name())
+  _ = Fs.files.swap_remove(name)
+  before = copy Fs.files
+  expect read_log() fails Error.damaged
+  expect make(0) fails Error.already_a_device
+  expect Fs.files == before
+}
+
+test "a flush fails as damaged if a file has gone or been cut short meanwhile" {
+  var folder = make(1)
+  name = log_name()
+  match each(0..3) {
+    0 => io.remove(lock_name)
+    1 => io.remove("./{name}")
+    else => Fs.files[name].truncate(100)
+  }
+
+  expect flush(edit folder, 2) fails Error.damaged
+}
+
+test "other files in the folder are left alone" {
+  for name in ["notes", "dedup-log-old", "dedup-log-01-0-0"] { Fs.files[name] = [1] }
+  _ = make(3)
+  expect read_log() == [3] and Fs.files.size == 5
+}
+
+test "failures explain themselves" {
+  expect "{Error.no_device}" == "there's no device in the folder"
+  expect "{Error.already_a_device}" == "there's already a device in the folder"
+  expect "{Error.in_use}" == "the folder's device is in use"
+  expect "{Error.damaged}" == "the folder's device is damaged"
+  cause = io.Error { path: "a", reason: :full }
+  expect "{Error.disk(cause)}" == "{cause}"
+}
