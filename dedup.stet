@@ -2,15 +2,18 @@
 
 pub module
 
-part image, proofs/dedup
+part image, kept, proofs/dedup
 
 // A panic would leave a write half done. This has every guard proved, here and in all the imports.
 must only panic explicitly
 
 import bytes as binary { Bytes }
+import grants
+import io
 import ./block { is_zero, zeros }
 import ./counter
 import ./fingerprint { Fingerprint }
+import ./folder { Folder }
 import ./gather { gather }
 import ./history
 import ./index { Index }

@@ -1,6 +1,7 @@
 // Blocks and devices for the tests.
 
-import ./dedup { Device, block_size }
+import grants { fake_folder }
+import ./dedup { Device, KeptDevice, block_size }
 import ./tests/plain { fingerprint }
 
 // A block that's different for each number, and is all zeros for 0.
@@ -37,3 +38,11 @@ pub fn run(first: Int, count: Int) -> List<Int> { List.filled_by(count, i => fir
 pub fn write_each(edit device: Device, address: Int, numbers: [Int]) {
   for i, number in numbers { device.write(address + i, numbered(number)) }
 }
+
+// Lets go of the device, and then opens the fake disk's folder.
+pub fn reopen(take kept: KeptDevice) -> KeptDevice {
+  let_go(kept)
+  KeptDevice.open(fake_folder())
+}
+
+pub fn let_go(take _kept: KeptDevice) {}
