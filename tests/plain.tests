@@ -98,6 +98,18 @@ pub fn PlainDevice.usage(self) -> Usage {
   }
 }
 
+// The device as it's opened after a flush. Only its work starts again, and what's of no use in
+// finding a run: the order of its free copies, and cached pages that the ring no longer has.
+pub fn PlainDevice.reopened(self) -> PlainDevice {
+  PlainDevice {
+    ..self,
+    free: @free.sorted().reversed(),
+    cached: @cached.filter(number => number >= @open_page() - @ring_size),
+    searched: [],
+    work: Work { data_writes: 0, comparisons: 0, index_writes: 0, index_reads: 0 },
+  }
+}
+
 pub fn PlainDevice.read(self, address: Int, count: Int) -> List<u8> {
   var data = List<u8>()
   for id in @copies[address..address + count] { data.extend(@stored[id]) }
@@ -178,7 +190,7 @@ fn PlainDevice.point(edit self, address: Int, id: Int) {
   if @references[previous] == 0 { @free.push(previous) }
 }
 
-fn PlainDevice.open_page(self) -> Int { @pages.size - 1 }
+pub fn PlainDevice.open_page(self) -> Int { @pages.size - 1 }
 
 fn PlainDevice.record(edit self, print: u64, id: Int) {
   @recent.put(print, id)
