@@ -1,6 +1,11 @@
 // Holds README.md to what it says that an index finds: how far back, and for how many writers.
+// That goes for a kept device too, which is reopened along the way.
 
-import dedup { Device, IndexSize, block_size, default_index_bytes }
+import dedup { Device, IndexSize, KeptDevice, block_size, default_index_bytes }
+import grants
+import io
+import ./support/builds { Blocks }
+import ./support/folders { reopen }
 
 const gibibyte = 1 << 18
 
@@ -15,10 +20,10 @@ const scratch_blocks = 1024
 
 data Wrong { what: Text }
 
-fn write_numbered(edit device: Device, address: Int, number: Int) {
+fn write_numbered(edit device: any Blocks, address: Int, number: Int) {
   var data = [u8(7); block_size]
   data.store_le64(0, u64(number))
-  device.write(address, data)
+  device.put(address, data)
 }
 
 // Writes a run, then other blocks, and then the run again, split among writers who take turns.
@@ -33,13 +38,37 @@ fn count_missed(setup: Setup, distance: Int, writers: Int) -> Int {
     write_numbered(edit device, 2 * old_blocks + n % scratch_blocks, old_blocks + n)
   }
 
-  before = device.usage().physical_used
+  write_again(edit device, old_blocks, writers)
+}
+
+// Does the same on a kept device, which is reopened after each 8 GiB and before the run comes
+// again.
+fn count_missed_if_kept(setup: Setup, distance: Int, writers: Int) -> Int {
+  Setup { index_bytes, old_blocks } = setup
+  size = 2 * old_blocks + scratch_blocks
+  io.with_temp_folder(path => {
+    var kept = KeptDevice.create(grants.writable(path), size, size, index_bytes)
+    for n in 0..distance {
+      address = if n < old_blocks { n } else { 2 * old_blocks + n % scratch_blocks }
+      write_numbered(edit kept, address, n)
+      if (distance - 1 - n) % (8 * gibibyte) == 0 {
+        kept.flush()
+        kept = reopen(kept, path)
+      }
+    }
+
+    write_again(edit kept, old_blocks, writers)
+  })
+}
+
+fn write_again(edit device: any Blocks, old_blocks: Int, writers: Int) -> Int {
+  before = device.view().usage().physical_used
   for turn in 0..old_blocks {
     n = turn % writers * (old_blocks / writers) + turn / writers
     write_numbered(edit device, old_blocks + n, n)
   }
 
-  device.usage().physical_used - before
+  device.view().usage().physical_used - before
 }
 
 fn main() {
@@ -53,6 +82,9 @@ fn main() {
       "{distance} blocks back, by {writers.with_noun("writer", "writers")}: {missed} missed"
     )
     if missed > most { fail Wrong { what: "over {most} duplicates were missed" } }
+    if count_missed_if_kept(setup, distance, writers) > most {
+      fail Wrong { what: "over {most} duplicates were missed after reopening" }
+    }
   }
 
   // An index that still found these would have kept more than it has room for.

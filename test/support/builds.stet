@@ -1,11 +1,27 @@
 // Builds that several jobs write at once, for the scripts in test/.
 
-import dedup { Device, block_size }
+import dedup { Device, KeptDevice, block_size }
 import random
 
 pub const max_call = 32
 
 pub data Wrong { what: Text }
+
+// Either kind of device.
+pub trait Blocks: Any {
+  put(edit self, address: Int, data: [u8]) fails dedup.Error
+  view(self) -> read Device
+}
+
+pub Device is Blocks {
+  fn put(edit self, address: Int, data: [u8]) fails dedup.Error { @write(address, data) }
+  fn view(self) -> read Device { self }
+}
+
+pub KeptDevice is Blocks {
+  fn put(edit self, address: Int, data: [u8]) fails dedup.Error { @write(address, data) }
+  fn view(self) -> read Device { @device }
+}
 
 // A stretch of a build's blocks.
 pub data File { first: Int, size: Int }
@@ -36,7 +52,7 @@ fn number_blocks(edit blocks: [u8], numbers: [Int]) {
 
 // Writes the numbered blocks from the base on, and checks that they read back.
 pub fn write_build(
-  edit device: Device,
+  edit device: any Blocks,
   base: Int,
   numbers: [Int],
   files: [File],
@@ -50,7 +66,7 @@ pub fn write_build(
     File { first, size } = left[job]
     count = min(size, jobs.call else (1 + rng.below(max_call)))
     number_blocks(edit buffer, numbers[first..first + count])
-    device.write(base + first, buffer[..count * block_size])
+    device.put(base + first, buffer[..count * block_size])
 
     if count < size {
       left[job] = File { first: first + count, size: size - count }
@@ -65,7 +81,7 @@ pub fn write_build(
     job += 1
   }
 
-  check_build(device, base, numbers)
+  check_build(device.view(), base, numbers)
 }
 
 pub fn check_build(device: Device, base: Int, numbers: [Int]) {
