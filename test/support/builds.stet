@@ -10,16 +10,19 @@ pub data Wrong { what: Text }
 // Either kind of device.
 pub trait Blocks: Any {
   put(edit self, address: Int, data: [u8]) fails dedup.Error
+  erase(edit self, address: Int, count: Int) fails dedup.Error
   view(self) -> read Device
 }
 
 pub Device is Blocks {
   fn put(edit self, address: Int, data: [u8]) fails dedup.Error { @write(address, data) }
+  fn erase(edit self, address: Int, count: Int) fails dedup.Error { @discard(address, count) }
   fn view(self) -> read Device { self }
 }
 
 pub KeptDevice is Blocks {
   fn put(edit self, address: Int, data: [u8]) fails dedup.Error { @write(address, data) }
+  fn erase(edit self, address: Int, count: Int) fails dedup.Error { @discard(address, count) }
   fn view(self) -> read Device { @device }
 }
 
