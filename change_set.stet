@@ -21,7 +21,7 @@ pub fn ChangeSet.start(edit self, size: Size) {
 
 pub inline fn ChangeSet.add(edit self, position: Size) {
   at = position / 64
-  if at >= @words.size { return }
+  if at >= @words.size or (@words[at] >> (position % 64)) & 1 == 1 { return }
   if @words[at] == 0 { @touched.push(at) }
   @words[at] |= u64(1) << (position % 64)
 }

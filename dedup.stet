@@ -193,7 +193,7 @@ pub fn Device.discard(edit self, address: Int, count: Int) fails Error {
   }
 
   @check_range(address, count)
-  var next = address
+  var next: Size = address
   while next < address + count {
     invariant address <= next and @size() == (old self).size()
     invariant every at in 0..@size() {
@@ -205,8 +205,12 @@ pub fn Device.discard(edit self, address: Int, count: Int) fails Error {
         }
     }
 
-    @store.clear(next)
-    next = max(next + 1, @store.mapping.copies.skip_zeros(next))
+    if @store.mapping.copies.get(next) == no_copy {
+      next = max(next + 1, @store.mapping.copies.skip_zeros(next))
+    } else {
+      @store.clear(next)
+      next += 1
+    }
   }
 }
 
