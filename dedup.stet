@@ -10,6 +10,7 @@ must only panic explicitly
 import bytes as binary { Bytes }
 import grants
 import io
+import system
 import ./block { is_zero, zeros }
 import ./counter
 import ./fingerprint { Fingerprint }

@@ -104,9 +104,12 @@ fn take_lock(edit files: grants.Writable, mode: system.OpenMode) -> io.File?
   }
 }
 
+// The most bytes that a flush could write. The limit is far above what any device's lists allow.
+pub type Bound = i128 where -(1 << 80) <= it <= 1 << 80
+
 // Whether to save the whole device in a new log. That keeps the log to twice the device's size, and
 // as it drops at least as much as it writes, flushes write at most twice their changes in all.
-fn should_start_again(log_bytes: Size, changed_bytes: Int, whole_bytes: Int) -> Bool {
+fn should_start_again(log_bytes: Size, changed_bytes: Bound, whole_bytes: Bound) -> Bool {
   log_bytes + changed_bytes > 2 * whole_bytes
 }
 
@@ -114,10 +117,14 @@ fn should_start_again(log_bytes: Size, changed_bytes: Int, whole_bytes: Int) -> 
 // changed since the last flush that succeeded. The sizes are the most that each could be.
 pub fn Folder.flush(
   edit self,
-  changed_bytes: Int,
-  whole_bytes: Int,
+  changed_bytes: Bound,
+  whole_bytes: Bound,
   fill: fn(edit Writer, Bool) fails io.Error,
 ) fails Error | io.Error {
+  // The log is only renamed once its bytes are on the disk, and a flush only succeeds if it was.
+  claim before grants.Writable.rename(_, _, _, durable) { durable and Writer.finish returned _ }
+  claim if succeeds { grants.Writable.rename returned _ }
+
   @tidy()
   is_whole =
     @last is not some(last) or should_start_again(last.end.size, changed_bytes, whole_bytes)

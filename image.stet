@@ -61,14 +61,14 @@ fn Device.save_changes<E>(self, put: fn(Piece) fails E) fails E {
 }
 
 // The most bytes that `save_all` gives.
-fn Device.whole_bytes(self) -> Int {
+fn Device.whole_bytes(self) -> folder.Bound {
   @store.mapping.used() * (copy_bytes + successor_bytes)
     + @store.mapping.mapped * address_bytes
     + @saved_index_bytes(0)
 }
 
 // The most bytes that `save_changes` gives.
-fn Device.changed_bytes(self) -> Int {
+fn Device.changed_bytes(self) -> folder.Bound {
   @store.storage.changed.size() * copy_bytes
     + @successors.changed.size() * successor_bytes
     + @store.mapping.copies.changed_groups.size() * group_size * address_bytes

@@ -16,6 +16,14 @@ pub fn KeptDevice.create(
   physical_blocks: Capacity,
   index_bytes: IndexSize = default_index_bytes,
 ) -> KeptDevice fails FolderError uses files {
+  claim if succeeds {
+    result.size() == logical_blocks and result.usage().physical_blocks == physical_blocks
+  }
+
+  claim if succeeds {
+    every address in 0..logical_blocks { result.device.contents(address) == zeros }
+  }
+
   device = Device(logical_blocks, physical_blocks, index_bytes)
   var kept = KeptDevice {
     device,
@@ -29,6 +37,13 @@ pub fn KeptDevice.create(
 
 // Gives the device as it was last flushed, with its counts of work at zero. It changes no file.
 pub fn KeptDevice.open(take files: grants.Writable) -> KeptDevice fails FolderError uses files {
+  claim never panics except [counter.add_one]
+  claim never uses files except [files.read, grants.Writable.open, system.Disk.lock]
+  claim before grants.Writable.open(_, _, mode, _) { mode is :read | :write }
+  claim if succeeds {
+    result.work() == Work { data_writes: 0, comparisons: 0, index_writes: 0, index_reads: 0 }
+  }
+
   var loading: Loading? = none
   held = Folder.open(files, frame => read_frame(frame, edit loading)) catch io.Error(e) {
     fail FolderError.disk(e)
@@ -61,6 +76,10 @@ fn read_frame(frame: [u8], edit loading: Loading?) -> Bool {
 // Saves every write and discard so far. Once it succeeds, they survive a power cut. If it fails,
 // the device goes on as it was, and the next flush that succeeds saves everything.
 pub fn KeptDevice.flush(edit self) fails FolderError uses files {
+  claim if fails { identical(@device, old @device) }
+  claim @usage() == (old self).usage() and @work() == (old self).work()
+  claim every address in 0..@size() { @device.contents(address) == (old @device).contents(address) }
+
   @folder.flush(@device.changed_bytes(), @device.whole_bytes(), (edit writer, is_whole) => {
     if is_whole {
       writer.add(Piece.sizes(@sizes))
