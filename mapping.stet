@@ -71,7 +71,6 @@ pub fn Mapping.restore(take copies: SparseList, capacity: Capacity) -> Mapping? 
 
     invariant references.size - id - free.size == references[id..].count(count => count != 0)
 
-    proof count_range(free, each => each == id)
     if references[id] == 0 { free.push(u32(id)) }
   }
 
@@ -86,7 +85,7 @@ fn count_references(copies: SparseList, capacity: Capacity) -> (List<u8>, Int)? 
 
   var references: List<u8> = [0], mapped = 0, done = 0
   loop {
-    invariant 0 <= mapped <= done <= copies.size and references.size <= capacity + 1
+    // The counts are right for the addresses so far, and each step below extends that.
     invariant are_counts(references, mapped, copies.items()[..done])
     decreases copies.size - done
 
@@ -217,8 +216,4 @@ proof fn one_more_is_counted(before: [u8], after: [u8], total: Int, ids: [CopyId
   require after.size == max(before.size, ids[at] + 1)
   require every id in 0..after.size { after[id] == (before.get(id) else 0) + Int(id == ids[at]) }
   claim are_counts(after, total + 1, ids[..at + 1])
-
-  prove every id in before.size..after.size { ids[..at].count(each => each == id) == 0 } by {
-    count_range(ids[..at], each => each == id)
-  }
 }

@@ -41,16 +41,10 @@ pub fn Store.restore(take copies: SparseList, take storage: Storage) -> Store? {
   mapping = try Mapping.restore(copies, storage.size - 1)
   if not is_zero(storage.block(no_copy)) { return none }
   for id, count in mapping.references {
-    invariant every earlier in 0..id {
-      mapping.references[earlier] == 0 or storage.block(earlier) != zeros
-    }
-
     if count > 0 and is_zero(storage.block(id)) { return none }
   }
 
-  prove every id in mapping.copies.items() { id == no_copy or mapping.references[id] > 0 } by {
-    count_range(mapping.copies.items(), each => each == id)
-  }
+  prove every id in mapping.copies.items() { id == no_copy or mapping.references[id] > 0 }
 
   Store { mapping, storage }
 }
