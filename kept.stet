@@ -61,6 +61,8 @@ type Loading { sizes: Sizes, image: Image }
 fn read_frame(frame: [u8], edit loading: Loading?) -> Bool {
   var at = 0
   while at < frame.size {
+    decreases frame.size - at
+
     piece = binary.try_decode_at<Piece>(frame, edit at) else return false
     if edit loading is some(begun) {
       if not begun.image.add(piece) { return false }
