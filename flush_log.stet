@@ -37,6 +37,7 @@ pub fn Writer.add<T: Bytes<bytes.Anywhere>>(edit self, value: T) fails io.Error 
 // Ends the flush. Once this succeeds, its bytes survive a power cut.
 pub fn Writer.finish(take self) -> End fails io.Error {
   claim if succeeds { io.File.sync returned _ }
+  claim before io.File.write_at(_, _, _) { io.File.sync never called }
 
   @write_frame()
   @frame.grow_to((@end.size + size_bytes).round_up(disk_block) - @end.size, 0)

@@ -78,6 +78,7 @@ fn read_frame(frame: [u8], edit loading: Loading?) -> Bool {
 // Saves every write and discard so far. Once it succeeds, they survive a power cut. If it fails,
 // the device goes on as it was, and the next flush that succeeds saves everything.
 pub fn KeptDevice.flush(edit self) fails FolderError uses files {
+  claim if succeeds { Folder.flush returned _ }
   claim if fails { identical(@device, old @device) }
   claim @usage() == (old self).usage() and @work() == (old self).work()
   claim every address in 0..@size() { @device.contents(address) == (old @device).contents(address) }
