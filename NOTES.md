@@ -1,7 +1,8 @@
 # Notes
 
 ## Open questions about the spec
-None.
+- **Do flushes that fail count toward "at most three times this sum"?** They're taken not to. Each
+  try writes all that's unsaved again, so many failures in a row can write more.
 
 ## Rules that must always hold
 1. I read back what I last wrote at an address, however jobs' writes are mixed, and zeros if I wrote
@@ -35,13 +36,19 @@ None.
 
 ## Other rules that a user would notice
 - Only create, flush and open touch the disk, so the other calls never fail because of it.
+- If the folder is missing, create makes it, and open finds no device. A kept device's files have
+  names that start with `dedup-`, and other files in the folder are left alone.
+- A create that fails with the disk's error may leave an empty device, as an interrupted one may.
+- A flush fails as damaged if one of the folder's files has been removed, or the log cut short,
+  since the device was opened. It doesn't read the log again, so it doesn't notice altered bytes.
+- Open needs to be able to write in the folder, for its lock, though it changes nothing there.
 - The blocks before an old run's first sample are stored before they're shared. So physical use can
   fall during a write.
 - A freed copy is forgotten: writing its bytes again stores them again.
 - Memory for the storage is taken as it's first written, up to 2 MiB at a time, and is kept when
   copies are freed. The map's memory is freed when a whole stretch of addresses holds zeros.
 - The storage has at most 2^32 - 1 blocks. A size out of range, or one that the machine has no memory
-  for, stops the program when the device is made.
+  for, stops the program when the device is made or opened.
 - An index that's just under the default size reaches about a tenth further back than the default,
   which spends that memory on serving 64 jobs.
 - The history has at most 2^32 pages, so an index of over 640 GiB reaches no further back.

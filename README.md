@@ -1,7 +1,7 @@
 # dedup
 A block device over simulated storage that points identical writes at one stored copy. Blocks are
 4,096 bytes. A block is shared only after all its bytes are compared, up to 255 addresses share a
-copy, and blocks of zeros take no data space.
+copy, and blocks of zeros take no data space. A device can be kept in a folder, and opened again.
 
 Add it to your project with `stet add PATH/TO/THIS/FOLDER me/dedup`, and then:
 
@@ -40,9 +40,92 @@ fails with `:no_space(n)` if the storage fills up after n of its blocks. That ca
 overwrite too, if the old copy is shared. **Full storage may also refuse an old run that it already
 holds,** since the run's first blocks are stored before they're recognized and shared.
 
-The storage is in memory, so it has to fit there, and it's gone when the device is. The map adds 4
-KiB for each stretch of 1,024 addresses that holds data, 8 bytes for each one that doesn't, and 7 to
-11 bytes for each physical block that has been used. A device has one owner, and no locks.
+The storage is in memory, so it has to fit there, even for a device that's kept in a folder. The map
+adds 4 KiB for each stretch of 1,024 addresses that holds data, 8 bytes for each one that doesn't,
+and 7 to 11 bytes for each physical block that has been used. A device has one owner, and no locks.
+
+## Keeping a device in a folder
+A `Device` is gone when it's dropped. A `KeptDevice` outlives its process. To use one, add
+`may use files` below the package's entry in your package.stet. It reaches only the folder that you
+give it, and a program that doesn't use one needs no grant.
+
+```stet
+import grants
+import me/dedup { KeptDevice, block_size }
+
+// Counts its own runs, in the first byte of block 0.
+fn main() {
+  var device = KeptDevice.open(grants.writable("./device")) catch :no_device {
+    KeptDevice.create(grants.writable("./device"), 1000, 100)
+  }
+
+  var block = List.filled(block_size, u8(0))
+  device.read(0, edit block)
+  block[0] +%= 1
+  device.write(0, block)
+  device.flush()
+  Console.print("run {block[0]}")
+}
+```
+
+That prints `run 1`, and `run 2` the next time.
+
+| Call | What it does |
+|-|-|
+| `KeptDevice.create(folder, logical_blocks, physical_blocks, index_bytes)` | Makes a device of zeros, and flushes it. |
+| `flush()` | Saves every write and discard so far. Once it succeeds, they survive a power cut. |
+| `KeptDevice.open(folder)` | Gives the device as it was last flushed, with its counts of work at zero. |
+| `write`, `read`, `discard`, `size`, `usage`, `work` | As above. They never touch the disk. |
+| `device` | The `Device` inside, to pass to code that only reads one. |
+
+**Dropping a kept device loses whatever came after its last flush,** and lets go of the folder.
+After a kill or a power cut, open gives the whole of the last flush that succeeded, or of a later
+one that was begun. An interrupted create leaves an empty device or none. If a flush fails, the
+device goes on unchanged, and the next that succeeds saves everything. A flush needs no free
+physical blocks.
+
+The first three calls fail with a `FolderError`:
+
+| Failure | When |
+|-|-|
+| `:no_device` | Open finds no device there. |
+| `:already_a_device` | Create finds one, even a damaged one. |
+| `:in_use` | A device has the folder, in this process or another. |
+| `:damaged` | The last flush isn't all there, as a file was altered, cut short or removed. Open changes nothing, and never falls back to an earlier flush. |
+| `:disk(error)` | The disk failed, with that `io.Error`. |
+
+Damage is found by a CRC-64 of all that's saved. That's for accidents, and won't stop someone who
+can write in the folder and works the checksums out again.
+
+### What it costs
+The index is saved too, so all that the next section says holds across reopenings.
+
+A flush adds what has changed to a log, with what's in the index's memory. When the log would be
+over twice the size of the whole device, that flush writes the whole device to a new log instead.
+So one flush in a while takes as long as the first, but over a device's life they write at most
+three times the blocks written or discarded and the index's size for each flush.
+
+The whole device takes at most this many bytes, by its `usage()`:
+
+    4,125 × physical_used + 17 × logical_used + 1.25 × index_bytes + 4,352 × index_blocks
+
+The last two terms are 97 MiB for the default index, and 2 MiB for the least. **After a flush, the
+folder takes at most twice that sum. During one, or after a crash, it takes at most three times**
+the largest that the sum has been at a flush. Leave the disk that much room, since a flush that
+writes a new log needs it even if you've only discarded.
+
+bench/kept.stet measured these, on a virtual disk with the default index:
+
+| | Time |
+|-|-:|
+| Flush 1 GiB of new blocks | 1.2 s to 1.9 s |
+| Flush one more block | 6 ms to 10 ms |
+| Open that device, with its log in the system's cache | 0.7 s to 0.8 s |
+
+Open reads the whole log, so it can take twice as long when that's at its longest. On a noisy
+machine, writes took up to a tenth longer than on a `Device` in most runs, and discards up to a
+fifth. Reads are the same code. Noting the changes takes about 16 bytes more for each 1,024
+addresses, and half a byte for each physical block.
 
 ## How duplicates are found
 The index keeps recent fingerprints in a table, and all of them, in the order they were written, in
@@ -136,6 +219,13 @@ stale can't harm your data.
   page writes to what `work()` reports.
 - `read`, `write` and `discard` always end, and never panic. The one exception is a write that takes
   a counter of events to 2^63, which would take centuries.
+- A device that's opened keeps the rules above from then on, whatever its folder held. Its counts are
+  worked out again, and its counts of work are zero.
+- `open` writes to no file, and makes none. It never panics, short of that same counter.
+- `create` gives a device of zeros, with the logical and physical sizes that were asked for.
+- A flush changes no address's bytes, nor the use or the work, whether it succeeds or not. One that
+  fails forgets none of the changes that have been noted.
+- A flush only succeeds once the log has been synced, and then durably renamed.
 
 ## Where the proofs stop
 - They assume that there's memory. If there's none for a new copy, a stretch of the map or a page of
@@ -144,7 +234,9 @@ stale can't harm your data.
   wrong guesses, or the pause when a list of counts or of free copies doubles.
 - The index's size is proved by the lengths of its lists, and not in bytes of memory. A list that's
   added to it later needs a claim of its own.
-- The sizes given to `Device(…)` are checked at run time, if the caller's aren't proved in range.
+- They don't cover what's in the folder, or what a crash leaves there. See below.
+- The sizes given to `Device(…)` or `create` are checked at run time, if the caller's aren't proved
+  in range.
 
 ## What's only tested
 That duplicates are found is only tested: a device that shared nothing would meet all the claims on
@@ -158,6 +250,12 @@ blocks are samples depends on their bytes, so a single run can lose more.
 
 It's also only tested that `work()` counts all that it should, that the scan gives the same
 fingerprints as hashing one block does, and that the map frees its empty stretches.
+
+**That open gives what was flushed is only tested,** and so are crashes, damage, the lock and what
+flushes cost. tests/crashes.tests has a kill, a power cut or a failure at each step of a create and
+a flush, on a simulated disk. test/processes.sh kills real processes, and test/damage.stet changes
+every byte of a folder. tests/kept_as_plain.tests holds a reopened device to the plain version's
+bytes, use and work. test/kept.stet and test/reach.stet have old runs and costs at full size.
 
 The tests include blocks with the same fingerprint, random steps against a plain list, the costliest
 writes in tests/work.tests, and 8 GiB of builds in test/large.stet. tests/plain.tests is a plain
