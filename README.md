@@ -244,7 +244,7 @@ That duplicates are found is only tested: a device that shared nothing would mee
 again in any order, at any age, by several writers, or after their pieces were in temporary files.
 test/jobs.stet has 64 jobs write an old build again, and bench/long_runs.stet, which a script runs,
 draws the jobs, their calls and their turns. test/served.stet has the jobs that each index serves,
-and the build of mixed sizes. test/reach.stet has how far back runs are found. The other speeds and
+and the build of mixed sizes. bench/reach.stet has how far back runs are found. The other speeds and
 shares of misses above were measured, and no test holds them. The 1% is for a whole build: which
 blocks are samples depends on their bytes, so a single run can lose more.
 
@@ -255,7 +255,8 @@ fingerprints as hashing one block does, and that the map frees its empty stretch
 flushes cost. tests/crashes.tests has a kill, a power cut or a failure at each step of a create and
 a flush, on a simulated disk. test/processes.sh kills real processes, and test/damage.stet changes
 every byte of a folder. tests/kept_as_plain.tests holds a reopened device to the plain version's
-bytes, use and work. test/kept.stet and test/reach.stet have old runs and costs at full size.
+bytes, use and work. bench/kept_costs.stet and bench/reach.stet, which scripts run, have old runs
+and costs at full size.
 
 The tests include blocks with the same fingerprint, random steps against a plain list, the costliest
 writes in tests/work.tests, and 8 GiB of builds in test/large.stet. tests/plain.tests is a plain

@@ -1,4 +1,4 @@
-// Kept devices on the real disk, for the scripts in test/.
+// Kept devices on the real disk, for the scripts and benchmarks.
 
 import dedup { KeptDevice }
 import grants

@@ -4,8 +4,8 @@
 import dedup { Device, IndexSize, KeptDevice, block_size, default_index_bytes }
 import grants
 import io
-import ./support/builds { Blocks }
-import ./support/folders { reopen }
+import ../test/support/builds { Blocks }
+import ../test/support/folders { reopen }
 
 const gibibyte = 1 << 18
 

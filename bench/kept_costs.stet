@@ -4,8 +4,8 @@ import dedup { IndexSize, KeptDevice, default_index_bytes, min_index_bytes }
 import grants
 import io
 import random
-import ./support/builds { Jobs, Wrong, check_build, equal_files, one_job, write_build }
-import ./support/folders { folder_bytes, reopen }
+import ../test/support/builds { Jobs, Wrong, check_build, equal_files, one_job, write_build }
+import ../test/support/folders { folder_bytes, reopen }
 
 const mebibyte = 1 << 20
 const build_blocks = 1 << 18
