@@ -1,15 +1,14 @@
 # Notes
 
 ## Open questions about the spec
-- **Do flushes that fail count toward "at most three times this sum"?** They're taken not to. Each
-  try writes all that's unsaved again, so many failures in a row can write more.
+None.
 
 ## Rules that must always hold
 1. I read back what I last wrote at an address, however jobs' writes are mixed, and zeros if I wrote
-   nothing there.
+   nothing there. A clone counts as a write of its blocks at the destination, in all these rules.
 2. Writing or discarding one address never changes what I read at another.
 3. Two addresses share a copy only if all their bytes were compared and are equal, whatever their
-   fingerprints say.
+   fingerprints say, or if a clone gave one the very copy that the other has.
 4. A reference count never overflows. When it's full, my block gets a fresh copy.
 5. Blocks of zeros take no data space, and a copy that nobody refers to is free again. The use that's
    reported is the real use.
@@ -18,8 +17,8 @@
 7. When I write an old run again, its samples lead to the whole run, and not just to themselves.
    README.md says how far back, for how many writers, and what may be missed.
 8. Writing the bytes that an address already holds never needs space, even if its count is full.
-9. A call that's refused for its size or its address changes nothing, and no call panics with a
-   write half done.
+9. A call that's refused for its size, its address or ranges that overlap changes nothing, and no
+   call panics with a write half done.
 10. With the default index or a larger one, an old build that up to 64 jobs write again is shared,
     all but 1% at most, if its runs have 4,096 blocks or more and the calls have 1 to 32. A block
     of zeros, or one that other files have too, ends a run.
@@ -32,7 +31,11 @@
 15. One device has a folder at a time, and the package reaches no other folder.
 16. A flush needs no free physical blocks. Over a device's life, flushes write at most three times
     the blocks written or discarded and the index's size for each flush, and the folder doesn't keep
-    growing.
+    growing. Flushes that fail don't count toward that.
+17. After a clone succeeds, the destination reads exactly as the source does, and no other address
+    has changed. Writing or discarding either range afterwards never changes the other.
+18. A clone shares each of the source's copies whose count isn't full, however long ago it was
+    written and whatever the size of the index.
 
 ## Other rules that a user would notice
 - Only create, flush and open touch the disk, so the other calls never fail because of it.
