@@ -2,7 +2,7 @@
 
 pub module
 
-part image, kept, proofs/dedup
+part clone, image, kept, proofs/dedup
 
 // A panic would leave a write half done. This has every guard proved, here and in all the imports.
 must only panic explicitly

@@ -129,6 +129,18 @@ pub fn Store.merge(edit self, address: Int, hint: CopyId) -> Bool {
   true
 }
 
+// Gives an address the copy that another has, so there's nothing to compare. Returns false, with
+// nothing changed, if that would take its count past full.
+pub fn Store.share(edit self, from: Int, to: Int) -> Bool {
+  require 0 <= from < @size(), 0 <= to < @size()
+
+  id = @mapping.copies.get(from)
+  if id == @mapping.copies.get(to) { return true }
+  if id != no_copy and not @mapping.can_share(id) { return false }
+  @mapping.point(to, id)
+  true
+}
+
 // Forgets which addresses and copies have changed, and notes those that do from now on.
 pub fn Store.start_changes(edit self) {
   claim @size() == (old self).size() and @mapping.capacity == (old @mapping).capacity
