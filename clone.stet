@@ -41,12 +41,22 @@ fn Device.clone_block(edit self, from: Int, to: Int) -> Bool {
   require 0 <= from < @size(), 0 <= to < @size()
 
   print = fingerprint.of(@store.contents(from))
+  own = @store.mapping.copies.get(from)
+  indexed = if is_crowded(@store.mapping.references[own]) { @look_up(print) } else { own }
   if not @store.share(from, to) {
-    return @write_block(to, copy @store.contents(from), print, no_copy)
+    return @place(to, copy @store.contents(from), print, no_copy, indexed)
   }
 
+  // If the index was asked and knew no copy, this is a miss, and a sample may yet lead to one.
   id = @store.mapping.copies.get(to)
-  @index.note_write(Placement { address: to, fingerprint: print, id }, id)
+  noted = Placement { address: to, fingerprint: print, id: indexed else id }
+  @index.note_write(noted, indexed else no_copy)
   @successors.note(@copy_before(to), id)
   true
 }
+
+// The index names one copy for a block, and a clone has it name the source's. But if that's
+// crowded, the index is asked first, and keeps any other that it knows. Otherwise a template with
+// too many jobs for one copy would be stored again each time that a job took the last place in its
+// counts.
+fn is_crowded(references: u8) -> Bool { references > max_references / 2 }

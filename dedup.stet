@@ -342,9 +342,31 @@ inline fn Device.write_block(
     return true
   }
 
+  indexed = @look_up(print)
+  @place(address, data, print, equal_to, indexed)
+}
+
+// Asks the index for a usable copy, and follows the leads that it finds on the way.
+inline fn Device.look_up(edit self, print: Fingerprint) -> CopyId? {
   var leads = List<Placement>()
   indexed = @index.find(print, edit leads, (sought, id) => is_usable(@store, @marks, sought, id))
   if not leads.is_empty() { @follow(leads) }
+  indexed
+}
+
+// Shares or stores a block that isn't zeros and has been looked up. Returns false if there's no
+// room.
+inline fn Device.place(
+  edit self,
+  address: Int,
+  data: [u8],
+  print: Fingerprint,
+  equal_to: CopyId,
+  indexed: CopyId?,
+) -> Bool {
+  require 0 <= address < @size(), data.size == block_size
+  proved require data != zeros, @store.is_in(data, equal_to)
+
   hint = indexed else @next_in_run(address, print)
   id = @store.write(address, data, hint, equal_to) else return false
   @index.note_write(Placement { address, fingerprint: print, id }, hint)

@@ -1,6 +1,7 @@
 // Cloning a range of blocks, as a user would.
 
 import dedup { Device, Error, Overlap, min_index_bytes }
+import random
 import ../helpers { blocks, holds, run, used, write_each }
 
 const a = 1
@@ -154,4 +155,29 @@ test "the index knows a run that was cloned, as if it had just been written" {
   device.clone(0, 500, 500)
   write_each(edit device, 1200, run(1, 500))
   expect used(device) == (1501, 501)
+}
+
+// The template's counts keep falling and filling up again. The larger template is more than the
+// recent table holds, so its second copy has to be found by samples.
+test "jobs that come and go share a second copy of a template, when there are too many for one" {
+  set_time_limit(120s)
+  (size, index_bytes) = each((1, min_index_bytes), (100, 4 << 20), (6000, min_index_bytes))
+  jobs = 270
+  spacing = size + 1
+  var device = Device((jobs + 1) * spacing, 4 * size, index_bytes), rng = random.new(1)
+  write_each(edit device, 0, run(1, size))
+  for job in 1..=jobs { device.clone(0, job * spacing, size) }
+
+  for round in 1..=100 {
+    // Other work comes in between, so that one clone's pages don't lead on to the next's.
+    for number in run(round * 10_000, 1000) { write_each(edit device, size, [number]) }
+    device.discard(size, 1)
+
+    address = (1 + rng.below(jobs)) * spacing
+    if rng.below(4) > 0 { device.discard(address, size) }
+    device.clone(0, address, size)
+    expect used(device) == ((jobs + 1) * size, 2 * size)
+  }
+
+  expect holds(device, jobs * spacing, run(1, size))
 }
