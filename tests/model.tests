@@ -1,6 +1,6 @@
 // Compares the device with a plain list that has the number of the block at each address.
 
-import dedup { Device, Work, block_size, max_references, min_index_bytes }
+import dedup { Device, Error, Overlap, Work, block_size, max_references, min_index_bytes }
 import random
 import ../helpers { blocks, holds, numbered, run, used }
 
@@ -17,7 +17,7 @@ fn fewest_copies(model: [Int]) -> Int {
 }
 
 type Few = Int where 0 <= it < 6
-type Step = write(Few, List<Few>) | discard(Few, Few)
+type Step = write(Few, List<Few>) | discard(Few, Few) | clone(Few, Few, Few)
 
 test "a small device stores each distinct block once, and is full only when they don't fit" (
   steps: List<Step>,
@@ -50,6 +50,17 @@ test "a small device stores each distinct block once, and is full only when they
       :discard(address, count) => {
         device.discard(address, count)
         model[address..address + count].fill(0)
+      }
+      :clone(source, destination, count) if max(source, destination) + count > 6 => {
+        expect device.clone(source, destination, count) fails Error.out_of_range
+      }
+      :clone(source, destination, count)
+          if run(source, count).any(at => run(destination, count).has(at)) => {
+        expect device.clone(source, destination, count) fails Overlap {}
+      }
+      :clone(source, destination, count) => {
+        device.clone(source, destination, count)
+        for i in 0..count { model[destination + i] = model[source + i] }
       }
     }
 

@@ -126,6 +126,36 @@ pub fn PlainDevice.write(edit self, address: Int, data: [u8]) {
   }
 }
 
+// The ranges have to be on the device, and apart.
+pub fn PlainDevice.clone(edit self, source: Int, destination: Int, count: Int) {
+  for i in 0..count {
+    if not @clone_block(source + i, destination + i) { fail Error.no_space(i) }
+  }
+}
+
+fn PlainDevice.clone_block(edit self, from: Int, to: Int) -> Bool {
+  if @copies[from] == 0 {
+    @point(to, 0)
+    return true
+  }
+
+  data = copy @stored[@copies[from]]
+  print = fingerprint(data)
+  known = if @references[@copies[from]] >= 128 { @look_up(print) } else { @copies[from] }
+  id = @copies[from]
+  if @references[id] == 255 and @copies[to] != id { return @write_hinted(to, data, print, known) }
+  @point(to, id)
+  @note_next(to, id)
+  @note_write(Placement {
+    address: to,
+    print,
+    id: if known == 0 { id } else { known },
+    is_miss: known == 0,
+  })
+
+  true
+}
+
 fn PlainDevice.write_block(edit self, address: Int, data: [u8]) -> Bool {
   if data == @stored[0] {
     @point(address, 0)
@@ -133,8 +163,12 @@ fn PlainDevice.write_block(edit self, address: Int, data: [u8]) -> Bool {
   }
 
   print = fingerprint(data)
+  @write_hinted(address, data, print, @look_up(print))
+}
+
+fn PlainDevice.look_up(edit self, print: u64) -> Int {
   var leads = List<Placement>()
-  var hint = @find(print, edit leads) else 0
+  known = @find(print, edit leads) else 0
   for lead in leads {
     own = @copies[lead.address]
     if lead.id != own and own != 0 and @can_share(lead.id, copy @stored[own]) {
@@ -143,19 +177,32 @@ fn PlainDevice.write_block(edit self, address: Int, data: [u8]) -> Bool {
     }
   }
 
+  known
+}
+
+fn PlainDevice.write_hinted(edit self, address: Int, data: [u8], print: u64, known: Int) -> Bool {
+  var hint = known
   if hint == 0 and address > 0 and @is_usable(@next[@copies[address - 1]], print) {
     hint = @next[@copies[address - 1]]
   }
 
   id = @place(address, data, hint) else return false
   if id != hint { @next[id] = 0 }
-  if address > 0 and @copies[address - 1] != 0 { @next[@copies[address - 1]] = id }
+  @note_next(address, id)
   @prints[id] = print
-  @latest[@noted % 1024] = Placement { address, print, id, is_miss: id != hint }
-  @noted += 1
-  if id != hint { @searched.clear() }
-  @record(print, id)
+  @note_write(Placement { address, print, id, is_miss: id != hint })
   true
+}
+
+fn PlainDevice.note_next(edit self, address: Int, id: Int) {
+  if address > 0 and @copies[address - 1] != 0 { @next[@copies[address - 1]] = id }
+}
+
+fn PlainDevice.note_write(edit self, write: Placement) {
+  @latest[@noted % 1024] = write
+  @noted += 1
+  if write.is_miss { @searched.clear() }
+  @record(write.print, write.id)
 }
 
 fn PlainDevice.place(edit self, address: Int, data: [u8], hint: Int) -> Int? {

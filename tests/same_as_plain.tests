@@ -1,6 +1,6 @@
 // Makes the same calls on the device and on its plain version, and compares all that they answer.
 
-import dedup { Device, block_size, min_index_bytes }
+import dedup { Device, Error, Overlap, block_size, min_index_bytes }
 import random
 import ../helpers { blocks, run }
 import ./plain { PlainDevice }
@@ -26,6 +26,18 @@ fn Pair.discard(edit self, address: Int, count: Int) {
   @plain.discard(address, count)
 }
 
+fn Pair.clone(edit self, source: Int, destination: Int, count: Int) {
+  if run(source, count).any(address => destination <= address < destination + count) {
+    expect @device.clone(source, destination, count) fails Overlap {}
+    return
+  }
+
+  var cloned = count, expected = count
+  @device.clone(source, destination, count) catch Error.no_space(n) { cloned = n }
+  @plain.clone(source, destination, count) catch :no_space(n) { expected = n }
+  expect cloned == expected and @device.work() == @plain.work
+}
+
 fn Pair.compare(self, address: Int, count: Int) {
   var buffer = List.filled(count * block_size, u8(0xff))
   @device.read(address, edit buffer)
@@ -40,6 +52,7 @@ type Step =
   | write(Address, List<Number>)
   | write_run(Address, Number, Address)
   | discard(Address, Address)
+  | clone(Address, Address, Number)
 
 // The storage is so small that a call often frees, reuses or overwrites a copy that it needs later.
 test "any steps on a small device" (capacity: Address, steps: List<Step>) {
@@ -49,6 +62,7 @@ test "any steps on a small device" (capacity: Address, steps: List<Step>) {
       :write(address, numbers) => pair.write(address, blocks(numbers.first_items(24)))
       :write_run(address, first, count) => pair.write(address, blocks(run(first, count)))
       :discard(address, count) => pair.discard(address, count)
+      :clone(source, destination, count) => pair.clone(source, destination, count)
     }
 
     pair.compare(0, 48)
@@ -77,6 +91,28 @@ test "runs that are copied, shifted over themselves, mixed with zeros and discar
 
   pair.compare(0, size)
   expect pair.device.work().index_reads > 0
+}
+
+// A third of the writes have just a few different blocks, so counts fill and fall all the time.
+test "clones among old runs, full counts and full storage" {
+  set_time_limit(120s)
+  size = 14_000
+  var pair = Pair(size, each(300, 3000, 12_000), min_index_bytes), rng = random.new(each(1, 2))
+  for step in 0..300 {
+    count = 1 + rng.below(400)
+    address = rng.below(size - count)
+    match rng.below(11) {
+      0 => pair.discard(address, count)
+      1..=2 => pair.write(address, blocks(List.filled_by(count, _ => rng.below(6))))
+      3..=4 => pair.write(address, blocks(run(10 + 400 * step, count)))
+      5..=6 => pair.write(address, pair.plain.read(rng.below(size - count), count))
+      else => pair.clone(rng.below(size - count), address, count)
+    }
+
+    pair.compare(address, count)
+  }
+
+  pair.compare(0, size)
 }
 
 data File { offset: Int, size: Int, first_number: Int }
