@@ -75,8 +75,8 @@ fn read_frame(frame: [u8], edit loading: Loading?) -> Bool {
   true
 }
 
-// Saves every write and discard so far. Once it succeeds, they survive a power cut. If it fails,
-// the device goes on as it was, and the next flush that succeeds saves everything.
+// Saves every write, clone and discard so far. Once it succeeds, they survive a power cut. If it
+// fails, the device goes on as it was, and the next flush that succeeds saves everything.
 pub fn KeptDevice.flush(edit self) fails FolderError uses files {
   claim if succeeds { Folder.flush returned _ }
   claim if fails { identical(@device, old @device) }
@@ -111,6 +111,11 @@ pub fn KeptDevice.write(edit self, address: Int, data: [u8]) fails Error {
 
 pub fn KeptDevice.discard(edit self, address: Int, count: Int) fails Error {
   @device.discard(address, count)
+}
+
+pub fn KeptDevice.clone(edit self, source: Int, destination: Int, count: Int)
+    fails Error | Overlap {
+  @device.clone(source, destination, count)
 }
 
 pub fn KeptDevice.usage(self) -> Usage { @device.usage() }

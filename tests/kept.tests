@@ -34,6 +34,24 @@ test "open gives what was flushed, and nothing that came after" {
   expect buffer == blocks([0, c, a, 0]) and used(kept.device) == (2, 2)
 }
 
+test "a clone is saved by the next flush, and not before" {
+  var kept = KeptDevice.create(fake_folder(), 1000, 100)
+  kept.write(0, blocks([a, b, 0, a]))
+  kept.write(12, blocks([c, c]))
+  kept.flush()
+  kept.clone(0, 10, 4)
+
+  kept = reopen(kept)
+  expect holds(kept.device, 10, [0, 0, c, c]) and used(kept.device) == (5, 3)
+  kept.clone(0, 10, 4)
+  kept.flush()
+
+  kept = reopen(kept)
+  expect holds(kept.device, 10, [a, b, 0, a]) and used(kept.device) == (6, 2)
+  kept.write(1, blocks([c]))
+  expect holds(kept.device, 0, [a, c, 0, a]) and holds(kept.device, 10, [a, b, 0, a])
+}
+
 test "a full count and full storage are still full after reopening, and can be flushed" {
   var kept = KeptDevice.create(fake_folder(), 1000, 2)
   kept.write(0, blocks([a].repeat(255)))

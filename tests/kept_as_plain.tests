@@ -1,7 +1,7 @@
 // Makes the same calls on a kept device and on the plain version, with flushes and
 // reopenings among them. Their work has to agree too, so the index can't have forgotten anything.
 
-import dedup { Capacity, KeptDevice, block_size, min_index_bytes }
+import dedup { Capacity, Error, KeptDevice, Overlap, block_size, min_index_bytes }
 import grants { fake_folder }
 import random
 import system { FakeDisk }
@@ -37,6 +37,19 @@ fn Pair.discard(edit self, address: Int, count: Int) {
   @allowed_bytes += 3 * count * block_size
 }
 
+fn Pair.clone(edit self, source: Int, destination: Int, count: Int) {
+  if run(source, count).any(address => destination <= address < destination + count) {
+    expect @kept.clone(source, destination, count) fails Overlap {}
+    return
+  }
+
+  var cloned = count, expected = count
+  @kept.clone(source, destination, count) catch Error.no_space(n) { cloned = n }
+  @plain.clone(source, destination, count) catch :no_space(n) { expected = n }
+  expect cloned == expected and @kept.work() == @plain.work
+  @allowed_bytes += 3 * cloned * block_size
+}
+
 // The limits are the ticket's and README.md's.
 fn Pair.flush(edit self) {
   @kept.flush()
@@ -67,12 +80,14 @@ fn Pair.compare(self, address: Int, count: Int) {
 }
 
 type Address = Int where 0 <= it < 24
+type Count = Int where 0 <= it < 12
 type Number = Int where 0 <= it < 40
 
 type Step =
   | write(Address, List<Number>)
   | write_run(Address, Number, Address)
   | discard(Address, Address)
+  | clone(Address, Address, Count)
   | flush
   | reopen
 
@@ -83,6 +98,7 @@ test "any steps on a small device" (capacity: Address, steps: List<Step>) {
       :write(address, numbers) => pair.write(address, blocks(numbers.first_items(24)))
       :write_run(address, first, count) => pair.write(address, blocks(run(first, count)))
       :discard(address, count) => pair.discard(address, count)
+      :clone(source, destination, count) => pair.clone(source, destination, count)
       :flush => pair.flush()
       :reopen => pair = pair.reopened()
     }
@@ -120,6 +136,23 @@ test "runs that are written again in many calls, with reopenings partway through
 
   pair.compare(0, size)
   expect reads > 0
+}
+
+test "a template with more clones than its counts hold, with reopenings among them" {
+  var pair = Pair(3000, each(6, 20)), rng = random.new(1)
+  pair.write(0, blocks([1, 2, 0, 3, 1, 4]))
+  for round in 0..600 {
+    address = 10 * (1 + if round < 280 { round } else { rng.below(280) })
+    if rng.below(2) == 0 { pair.discard(address, 6) }
+    pair.clone(0, address, 6)
+    if rng.below(30) == 0 { pair.flush() }
+    if rng.below(200) == 0 { pair = pair.reopened() }
+    pair.compare(address, 6)
+  }
+
+  pair.flush()
+  expect pair.kept.usage().physical_used > 4
+  pair.reopened().compare(0, 3000)
 }
 
 // Each of these blocks takes a copy, a group of the map and a successor of its own.
