@@ -90,6 +90,27 @@ fn check_refills(path: Path) {
   check_build(reopen(kept, path).device, 0, numbers(1 + 49 * 20_000, 20_000))
 }
 
+fn check_clone(path: Path) {
+  var kept = create(path, default_index_bytes)
+  write_in_order(edit kept, 0, 1, build_blocks)
+  kept.flush()
+  kept.clone(0, build_blocks, build_blocks)
+  kept = reopen(kept, path)
+  check_build(kept.device, build_blocks, [0].repeat(build_blocks))
+
+  kept.clone(0, build_blocks, build_blocks)
+  before = bytes_written()
+  kept.flush()
+  check_at_most("what the clone's flush wrote", bytes_written() - before, 16 * mebibyte)
+  kept = reopen(kept, path)
+  check_build(kept.device, 0, numbers(1, build_blocks))
+  check_build(kept.device, build_blocks, numbers(1, build_blocks))
+  usage = kept.usage()
+  if usage.logical_used != 2 * build_blocks or usage.physical_used != build_blocks {
+    fail Wrong { what: "the use after a clone" }
+  }
+}
+
 fn main() {
   io.with_temp_folder(check_old_run)
   for (index_bytes, first_jobs, jobs) in [
@@ -103,4 +124,5 @@ fn main() {
 
   io.with_temp_folder(check_small_flushes)
   io.with_temp_folder(check_refills)
+  io.with_temp_folder(check_clone)
 }
