@@ -23,6 +23,8 @@ pub fn Device.clone(edit self, source: Int, destination: Int, count: Int) fails 
     from = source + done
     to = destination + done
     if @store.mapping.copies.get(from) != no_copy {
+      // Most of the time goes on fetching each block, to fingerprint it for the index.
+      if done + 1 < count { @store.prefetch(from + 1) }
       if not @clone_block(from, to) { fail Error.no_space(done) }
       done += 1
     } else if @store.mapping.copies.get(to) != no_copy {

@@ -10,6 +10,8 @@ import ./mapping { Capacity, CopyId, Mapping, no_copy }
 import ./sparse_list { SparseList }
 import ./storage { Storage }
 
+const cache_line = 64
+
 // A copy's number is its block on the storage. The block for no_copy is never written, so it reads
 // as zeros.
 pub type Store { pub readonly mapping: Mapping, pub readonly storage: Storage }
@@ -56,6 +58,14 @@ pub fn Store.contents(self, address: Int) -> [u8] {
   require 0 <= address < @size()
 
   @storage.block(@mapping.copies.get(address))
+}
+
+// Starts to fetch all of an address's block.
+pub fn Store.prefetch(self, address: Int) {
+  require 0 <= address < @size()
+
+  data = @contents(address)
+  for at in 0..block_size by cache_line { data.prefetch(at) }
 }
 
 // Makes an address hold zeros.
