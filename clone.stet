@@ -14,12 +14,41 @@ Overlap is Shown {
 // In all else it's a write of those blocks. So one whose count is full may need space, and if the
 // storage fills up, the failure says how many were cloned.
 pub fn Device.clone(edit self, source: Int, destination: Int, count: Int) fails Error | Overlap {
+  spec is_in_range = count >= 0
+    and 0 <= source <= (old self).size() - count
+    and 0 <= destination <= (old self).size() - count
+  spec overlaps = max(source, destination) < min(source, destination) + count
+
+  claim never panics except [counter.add_one]
+  claim terminates
+  claim (fails Error.out_of_range) == not is_in_range
+  claim (fails Overlap) == (is_in_range and overlaps)
+  claim never fails Error.partial_block
+  claim if not is_in_range or overlaps or count == 0 { identical(self, old self) }
+  claim if succeeds { @is_cloned(old self, source, destination, count) }
+  claim if succeeds {
+    every i in 0..count { @contents(destination + i) == @contents(source + i) }
+  }
+
+  claim if fails Error.no_space(cloned) {
+    0 <= cloned < count
+      and @is_cloned(old self, source, destination, cloned)
+      and @has_full_count(source + cloned)
+      and @has_no_room(destination + cloned, @contents(source + cloned))
+  }
+
+  claim @has_worked_for(old self, max(0, count))
+
   @check_range(source, count)
   @check_range(destination, count)
   if (source - destination).abs() < count { fail Overlap {} }
 
   var done: Size = 0
   while done < count {
+    invariant @is_cloned(old self, source, destination, min(done, count))
+    invariant @has_worked_for(old self, min(done, count))
+    invariant if done == 0 { identical(self, old self) }
+
     from = source + done
     to = destination + done
     if @store.mapping.copies.get(from) != no_copy {
@@ -41,16 +70,32 @@ pub fn Device.clone(edit self, source: Int, destination: Int, count: Int) fails 
 // room.
 fn Device.clone_block(edit self, from: Int, to: Int) -> Bool {
   require 0 <= from < @size(), 0 <= to < @size()
+  proved require from != to, @store.mapping.copies.get(from) != no_copy
+  claim @store.differs_only_at(old @store, to)
+  claim @contents(to) == (old self).contents(if result { from } else { to })
+  claim result or (@has_full_count(from) and @has_no_room(to, @contents(from)))
+  claim @has_worked_for(old self, 1)
+
+  // Unless its count is full, the source's copy is shared, whatever the index knows.
+  claim @has_full_count(from)
+    or (@store.mapping.copies.get(to) == @store.mapping.copies.get(from)
+      and @work().data_writes <= (old self).work().data_writes
+      and @usage().physical_used <= (old self).usage().physical_used)
 
   print = fingerprint.of(@store.contents(from))
   own = @store.mapping.copies.get(from)
   indexed = if is_crowded(@store.mapping.references[own]) { @look_up(print) } else { own }
+  prove @contents(from) == (old self).contents(from) and @contents(to) == (old self).contents(to)
   if not @store.share(from, to) {
-    return @place(to, copy @store.contents(from), print, no_copy, indexed)
+    prove @has_full_count(from)
+    is_placed = @place(to, copy @store.contents(from), print, no_copy, indexed)
+    prove @has_full_count(from)
+    return is_placed
   }
 
   // If the index was asked and knew no copy, this is a miss, and a sample may yet lead to one.
   id = @store.mapping.copies.get(to)
+  prove id <= @store.mapping.capacity
   noted = Placement { address: to, fingerprint: print, id: indexed else id }
   @index.note_write(noted, indexed else no_copy)
   @successors.note(@copy_before(to), id)
@@ -62,3 +107,24 @@ fn Device.clone_block(edit self, from: Int, to: Int) -> Bool {
 // too many jobs for one copy would be stored again each time that a job took the last place in its
 // counts.
 fn is_crowded(references: u8) -> Bool { references > max_references / 2 }
+
+// Whether the first `count` blocks that the source had are at the destination, and all else is as
+// it was before.
+pub spec fn Device.is_cloned(
+  self,
+  before: Device,
+  source: Int,
+  destination: Int,
+  count: Int,
+) -> Bool {
+  @size() == before.size() and every at in 0..@size() {
+    @contents(at) == before.contents(
+      if destination <= at < destination + count { source + at - destination } else { at }
+    )
+  }
+}
+
+// Whether the address has a copy that no more addresses can share.
+pub spec fn Device.has_full_count(self, address: Int) -> Bool {
+  0 <= address < @size() and @store.mapping.references[@store.mapping.copies.get(address)] == 255
+}

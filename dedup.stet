@@ -366,6 +366,12 @@ inline fn Device.place(
 ) -> Bool {
   require 0 <= address < @size(), data.size == block_size
   proved require data != zeros, @store.is_in(data, equal_to)
+  claim @store.differs_only_at(old @store, address)
+  claim @contents(address) == if result { data } else { (old self).contents(address) }
+  claim result or @has_no_room(address, data)
+  claim @store.mapping.keeps_full_copies(old @store.mapping, address)
+  claim @store.storage.has_cost(old @store.storage, writes: 1, comparisons: 2)
+  claim @index.has_only_recorded(old @index, 1)
 
   hint = indexed else @next_in_run(address, print)
   id = @store.write(address, data, hint, equal_to) else return false

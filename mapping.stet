@@ -188,6 +188,18 @@ pub fn Mapping.start_changes(edit self) {
   @copies.start_changes()
 }
 
+// Whether each full copy but the address's own is still full, and still has its addresses.
+pub spec fn Mapping.keeps_full_copies(self, before: Mapping, address: Int) -> Bool {
+  0 <= address < @copies.size
+    and @copies.size == before.copies.size
+    and every other in 0..@copies.size {
+      id = before.copies.get(other)
+      if id != before.copies.get(address) and before.references[id] == max_references {
+        @copies.get(other) == id and @references[id] == max_references
+      }
+    }
+}
+
 pub spec fn is_changed_at(before: [CopyId], after: [CopyId], address: Int, id: CopyId) -> Bool {
   after.size == before.size and every at in 0..after.size {
     after[at] == if at == address { id } else { before[at] }

@@ -107,6 +107,8 @@ pub inline fn Store.write(
     result == hint
   }
 
+  claim @mapping.keeps_full_copies(old @mapping, address)
+
   if @mapping.can_share(hint) and @storage.holds(hint, data, hint == equal_to) {
     @mapping.point(address, hint)
     return hint
@@ -143,6 +145,16 @@ pub fn Store.merge(edit self, address: Int, hint: CopyId) -> Bool {
 // nothing changed, if that would take its count past full.
 pub fn Store.share(edit self, from: Int, to: Int) -> Bool {
   require 0 <= from < @size(), 0 <= to < @size()
+  claim @differs_only_at(old self, to) and identical(@storage, old @storage)
+  claim @mapping.used() <= (old self).mapping.used()
+  claim if result {
+    @contents(to) == (old self).contents(from)
+      and @mapping.copies.get(to) == @mapping.copies.get(from)
+  } else {
+    identical(self, old self)
+      and @mapping.copies.get(to) != @mapping.copies.get(from)
+      and @mapping.references[@mapping.copies.get(from)] == mapping.max_references
+  }
 
   id = @mapping.copies.get(from)
   if id == @mapping.copies.get(to) { return true }
