@@ -47,6 +47,9 @@ None.
 - Open needs to be able to write in the folder, for its lock, though it changes nothing there.
 - The blocks before an old run's first sample are stored before they're shared. So physical use can
   fall during a write.
+- Once over 127 addresses share a copy, cloning it asks the index too, as a write does. So it can
+  read pages, and can move addresses to another copy with the same bytes. The index then goes on
+  naming any other copy that it knows, and not the source's.
 - A freed copy is forgotten: writing its bytes again stores them again.
 - Memory for the storage is taken as it's first written, up to 2 MiB at a time, and is kept when
   copies are freed. The map's memory is freed when a whole stretch of addresses holds zeros.

@@ -1,7 +1,8 @@
 # dedup
 A block device over simulated storage that points identical writes at one stored copy. Blocks are
 4,096 bytes. A block is shared only after all its bytes are compared, up to 255 addresses share a
-copy, and blocks of zeros take no data space. A device can be kept in a folder, and opened again.
+copy, and blocks of zeros take no data space. A range can be cloned without storing it again. A
+device can be kept in a folder, and opened again.
 
 Add it to your project with `stet add PATH/TO/THIS/FOLDER me/dedup`, and then:
 
@@ -31,6 +32,7 @@ That prints `42: 2 logical, 1 physical`. demo/main.stet is a longer example, whi
 | `write(address, data)` | Writes any number of whole blocks, in order. |
 | `read(address, edit buffer)` | Fills the buffer with whole blocks. |
 | `discard(address, count)` | Makes blocks zero, and frees the copies that nobody else has. |
+| `clone(source, destination, count)` | Makes blocks read as others do, by sharing their copies. See below. |
 | `size()` | Gives the number of logical blocks. |
 | `usage()` | Reports logical and physical use, and the size of the index. Written zeros count as neither use. |
 | `work()` | Counts the storage writes, comparisons and index reads that writing has cost. |
@@ -43,6 +45,48 @@ holds,** since the run's first blocks are stored before they're recognized and s
 The storage is in memory, so it has to fit there, even for a device that's kept in a folder. The map
 adds 4 KiB for each stretch of 1,024 addresses that holds data, 8 bytes for each one that doesn't,
 and 7 to 11 bytes for each physical block that has been used. A device has one owner, and no locks.
+
+## Cloning a range
+`clone` makes the destination read as the source does, zeros included, and replaces what it held.
+It shares the source's stored copies, however long ago they were written and whatever the size of
+the index. They're the very same copies, so nothing has to be compared. Writing or discarding
+either range afterwards never changes the other.
+
+```stet
+import me/dedup { Device, Overlap, block_size }
+
+fn main() {
+  // A template of 4 blocks fills the storage, and a job starts from a clone of it.
+  var device = Device(1000, 4)
+  for i in 0..4 { device.write(i, List.filled(block_size, u8(i + 1))) }
+  device.clone(0, 100, 4)
+  usage = device.usage()
+  Console.print("{usage.logical_used} logical, {usage.physical_used} physical")
+
+  device.clone(0, 3, 4) catch Overlap(e) { Console.print("{e}") }
+}
+```
+
+That prints `8 logical, 4 physical`, and then `the source and the destination overlap`.
+
+| Failure | When |
+|-|-|
+| `Error.out_of_range` | Either range isn't all on the device. Nothing is changed. |
+| `Overlap`, a type of its own | They're on the device, and have an address in common. Nothing is changed. |
+| `Error.no_space(n)` | A block's count was full, and there was no room for a fresh copy. The n blocks before it were cloned. |
+
+The ranges may be next to each other, and a count of 0 does nothing. In all else a clone counts as
+a write of those blocks at the destination, here and in the sections below:
+- **A block whose count is full is written,** so it shares another copy if the index finds one, and
+  otherwise takes space. If a template has 254 clones, the next stores it a second time, and later
+  ones share that. A block that's common on the device can be full sooner.
+- The index notes the blocks. It then finds them if they're written again, and they use up as much
+  of its reach as a write of them would.
+
+**Cloning 1 GiB takes 0.13 s to 0.18 s,** as bench/clone.stet measured it on a noisy machine, where
+reading and writing it took 0.15 s to 0.23 s. Most of that goes on reading each block to fingerprint
+it for the index. Stretches that are empty in both ranges cost next to nothing: 2 TiB with 1,000
+blocks in use takes 4 ms.
 
 ## Keeping a device in a folder
 A `Device` is gone when it's dropped. A `KeptDevice` outlives its process. To use one, add
@@ -73,9 +117,9 @@ That prints `run 1`, and `run 2` the next time.
 | Call | What it does |
 |-|-|
 | `KeptDevice.create(folder, logical_blocks, physical_blocks, index_bytes)` | Makes a device of zeros, and flushes it. |
-| `flush()` | Saves every write and discard so far. Once it succeeds, they survive a power cut. |
+| `flush()` | Saves every write, clone and discard so far. Once it succeeds, they survive a power cut. |
 | `KeptDevice.open(folder)` | Gives the device as it was last flushed, with its counts of work at zero. |
-| `write`, `read`, `discard`, `size`, `usage`, `work` | As above. They never touch the disk. |
+| `write`, `read`, `discard`, `clone`, `size`, `usage`, `work` | As above. They never touch the disk. |
 | `device` | The `Device` inside, to pass to code that only reads one. |
 
 **Dropping a kept device loses whatever came after its last flush,** and lets go of the folder.
@@ -103,7 +147,8 @@ The index is saved too, so all that the next section says holds across reopening
 A flush adds what has changed to a log, with what's in the index's memory. When the log would be
 over twice the size of the whole device, that flush writes the whole device to a new log instead.
 So one flush in a while takes as long as the first, but over a device's life they write at most
-three times the blocks written or discarded and the index's size for each flush.
+three times the blocks written, cloned or discarded and the index's size for each flush. Flushes
+that fail don't count toward that.
 
 The whole device takes at most this many bytes, by its `usage()`:
 
@@ -200,11 +245,20 @@ that a block of the storage is used, or longer if it has no huge pages.
 ## What's proved
 These hold whatever the index says and whatever is guessed, so a fingerprint that collides or is
 stale can't harm your data.
-- An address reads as what was last written there, or as zeros if it's new or was discarded.
+- An address reads as what was last written or cloned there, or as zeros if it's new or was
+  discarded.
 - A write or a discard changes no other address, even if the write fails partway.
 - A call fails with `:partial_block` exactly when its bytes aren't whole blocks, and otherwise with
   `:out_of_range` exactly when they aren't all on the device. The device and a read's buffer are
   then just as they were.
+- After a clone succeeds, the destination reads as the source does, and no other address has
+  changed. If it fails with `:no_space(n)`, just its first n blocks have been cloned.
+- A clone fails with `:out_of_range` exactly when a range isn't all on the device, and otherwise
+  with `Overlap` exactly when they have an address in common. Those, and a count of 0, leave the
+  device just as it was.
+- As each block with data is cloned, it shares the source's copy, with no data write and no more
+  physical use, unless that copy's count is then full. A clone only fails with `:no_space` at a
+  block whose count is full, and where a write of that block could.
 - Only new bytes take space. A write raises the physical use by at most one for each block that's
   neither zeros nor what its address already holds. Only such a block can fail with `:no_space`, and
   only if the storage is full and the address has no copy to itself.
@@ -215,10 +269,10 @@ stale can't harm your data.
 - No call changes the size of the device, its storage or its index, and the index reports no more
   than it was given. Its tables and its list of misses keep their lengths, and its cache and its
   ring never have more pages than they were made for.
-- For each of its blocks, a write adds at most 1 data write, 1,026 comparisons, 34 page reads and 65
-  page writes to what `work()` reports.
-- `read`, `write` and `discard` always end, and never panic. The one exception is a write that takes
-  a counter of events to 2^63, which would take centuries.
+- For each of its blocks, a write or a clone adds at most 1 data write, 1,026 comparisons, 34 page
+  reads and 65 page writes to what `work()` reports.
+- `read`, `write`, `clone` and `discard` always end, and never panic. The one exception is a call
+  that takes a counter of events to 2^63, which would take centuries.
 - A device that's opened keeps the rules above from then on, whatever its folder held. Its counts are
   worked out again, and its counts of work are zero.
 - `open` writes to no file, and makes none. It never panics, short of that same counter.
@@ -247,6 +301,11 @@ draws the jobs, their calls and their turns. test/served.stet has the jobs that 
 and the build of mixed sizes. bench/reach.stet has how far back runs are found. The other speeds and
 shares of misses above were measured, and no test holds them. The 1% is for a whole build: which
 blocks are samples depends on their bytes, so a single run can lose more.
+
+tests/clone.tests has what's only tested of a clone: that the index notes it, and that a template
+with too many clones for one copy shares a second. bench/clone.stet, which a script runs, has clones
+at full size, and the time that empty stretches take. That a kept device's `clone` passes its
+arguments on, as its other calls do, is only tested too.
 
 It's also only tested that `work()` counts all that it should, that the scan gives the same
 fingerprints as hashing one block does, and that the map frees its empty stretches.

@@ -21,6 +21,11 @@ stet build --dev -o example
 [ "$(./example)" = "42: 2 logical, 1 physical" ]
 
 use_example 2
+stet build --dev -o example
+[ "$(./example)" = "8 logical, 4 physical
+the source and the destination overlap" ]
+
+use_example 3
 echo "  may use files" >> package.stet
 stet needs src/main.stet --fix
 stet build --dev -o example
