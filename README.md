@@ -78,8 +78,9 @@ That prints `8 logical, 4 physical`, and then `the source and the destination ov
 The ranges may be next to each other, and a count of 0 does nothing. In all else a clone counts as
 a write of those blocks at the destination, here and in the sections below:
 - **A block whose count is full is written,** so it shares another copy if the index finds one, and
-  otherwise takes space. If a template has 254 clones, the next stores it a second time, and later
-  ones share that. A block that's common on the device can be full sooner.
+  otherwise takes space. If a template has 254 clones, the next stores it a second time. Later ones
+  share that if the index finds it, and each one for which it doesn't stores the template again. A
+  block that's common on the device can be full sooner.
 - The index notes the blocks. It then finds them if they're written again, and they use up as much
   of its reach as a write of them would.
 
@@ -243,52 +244,65 @@ that a block of the storage is used, or longer if it has no huge pages.
 | Old blocks, shuffled | 2.8 µs | 37% |
 
 ## What's proved
-These hold whatever the index says and whatever is guessed, so a fingerprint that collides or is
-stale can't harm your data.
+These hold for a `Device`, whatever the index says and whatever is guessed. So a fingerprint that
+collides or is out of date can't harm your data.
+
+Your data:
 - An address reads as what was last written or cloned there, or as zeros if it's new or was
   discarded.
 - A write or a discard changes no other address, even if the write fails partway.
-- A call fails with `:partial_block` exactly when its bytes aren't whole blocks, and otherwise with
-  `:out_of_range` exactly when they aren't all on the device. The device and a read's buffer are
-  then just as they were.
 - After a clone succeeds, the destination reads as the source does, and no other address has
   changed. If it fails with `:no_space(n)`, just its first n blocks have been cloned.
-- A clone fails with `:out_of_range` exactly when a range isn't all on the device, and otherwise
-  with `Overlap` exactly when they have an address in common. Those, and a count of 0, leave the
-  device just as it was.
-- As each block with data is cloned, it shares the source's copy, with no data write and no more
-  physical use, unless that copy's count is then full. A clone only fails with `:no_space` at a
-  block whose count is full, and where a write of that block could.
+
+Refusals, which leave the device and a read's buffer just as they were:
+- A read or a write fails with `:partial_block` exactly when its bytes aren't whole blocks.
+- Otherwise, a call fails with `:out_of_range` exactly when its blocks aren't all on the device.
+- Otherwise, a clone fails with `Overlap` exactly when its ranges have an address in common. A clone
+  of 0 blocks changes nothing either.
+
+Space:
 - Only new bytes take space. A write raises the physical use by at most one for each block that's
   neither zeros nor what its address already holds. Only such a block can fail with `:no_space`, and
   only if the storage is full and the address has no copy to itself.
+- A clone only fails with `:no_space` at a block whose count is full, and where a write of that
+  block could.
+- A clone shares each of the source's copies, with no data write and no more physical use, unless
+  that copy's count is then full. This is proved of the step that clones one block. That `clone`
+  takes that step for every block with data is only tested.
 - Each reference count is exact and never overflows, and a copy is free exactly when no address
   refers to it. No copy in use is all zeros.
-- The use that's reported is the number of addresses that hold anything but zeros, and of copies
-  that have an address.
-- No call changes the size of the device, its storage or its index, and the index reports no more
-  than it was given. Its tables and its list of misses keep their lengths, and its cache and its
-  ring never have more pages than they were made for.
+- The logical use that's reported is the number of addresses that hold anything but zeros. The
+  physical use is the number of copies that an address refers to.
+
+Limits:
+- No call changes the size of the device, its storage or its index. The index reports no more memory
+  than `Device(…)` was given, and none of its parts outgrows the room that it was made with.
 - For each of its blocks, a write or a clone adds at most 1 data write, 1,026 comparisons, 34 page
   reads and 65 page writes to what `work()` reports.
 - `read`, `write`, `clone` and `discard` always end, and never panic. The one exception is a call
   that takes a counter of events to 2^63, which would take centuries.
-- A device that's opened keeps the rules above from then on, whatever its folder held. Its counts are
-  worked out again, and its counts of work are zero.
+
+For a `KeptDevice`:
+- If `create` succeeds, it gives a device of zeros, with the logical and physical sizes that were
+  asked for.
+- If `open` succeeds, the `Device` inside keeps the rules above from then on, whatever the folder
+  held. Its counts of work start at zero.
 - `open` writes to no file, and makes none. It never panics, short of that same counter.
-- `create` gives a device of zeros, with the logical and physical sizes that were asked for.
-- A flush changes no address's bytes, nor the use or the work, whether it succeeds or not. One that
-  fails forgets none of the changes that have been noted.
-- A flush only succeeds once the log has been synced, and then durably renamed.
+- A flush changes no address's bytes, nor the use or the work. One that fails leaves the `Device`
+  inside just as it was, with its record of what's still to be saved.
+- A flush only succeeds once the log has been synced to the disk, and then durably renamed.
 
 ## Where the proofs stop
+- **They don't show that a kept device saves your data.** They don't cover what's in the folder,
+  what a crash leaves there, or that `create`, `open` or `flush` ever succeeds. See below.
+- A kept device's `read`, `write`, `clone` and `discard` just call those of the `Device` inside.
+  That they do is only tested.
 - They assume that there's memory. If there's none for a new copy, a stretch of the map or a page of
   the history, the program stops.
 - The limits on work are about what `work()` counts. They don't cover time, the comparisons with
   wrong guesses, or the pause when a list of counts or of free copies doubles.
 - The index's size is proved by the lengths of its lists, and not in bytes of memory. A list that's
   added to it later needs a claim of its own.
-- They don't cover what's in the folder, or what a crash leaves there. See below.
 - The sizes given to `Device(…)` or `create` are checked at run time, if the caller's aren't proved
   in range.
 
@@ -303,9 +317,8 @@ shares of misses above were measured, and no test holds them. The 1% is for a wh
 blocks are samples depends on their bytes, so a single run can lose more.
 
 tests/clone.tests has what's only tested of a clone: that the index notes it, and that a template
-with too many clones for one copy shares a second. bench/clone.stet, which a script runs, has clones
-at full size, and the time that empty stretches take. That a kept device's `clone` passes its
-arguments on, as its other calls do, is only tested too.
+with too many clones for one copy shares a second. bench/clone.stet, which a script runs, clones a
+template that the index has forgotten, clones 1 GiB, and holds empty stretches to their time.
 
 It's also only tested that `work()` counts all that it should, that the scan gives the same
 fingerprints as hashing one block does, and that the map frees its empty stretches.
