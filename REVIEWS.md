@@ -50,3 +50,55 @@ All of it was through a caller in another project, on kept devices.
   `flush` ever succeeds.
 
 README.md now says both. The rest of its list matches the claims.
+
+## 2027-01-07, a second look
+**One bug found,** which loses no data. Two more cases are below, for the owner to decide.
+
+### Bug: a clone is refused for space, though none of the source's counts was full
+Block n has n in its first 8 bytes, little-endian, and zeros after that. A device has 2,097,152
+logical and 400,065 physical blocks, and the default index. Each write is of one block.
+1. Write blocks 1 to 64 from address 0. That's the template.
+2. Clone it to 100, 200 and so on up to 19,900. Each of its copies now has 200 addresses.
+3. Write blocks 1,000,000 to 1,399,999 from address 1,000,000.
+4. Write block 22 at each address from 500,000 to 500,059. Those 60 share one new copy, which fills
+   the storage.
+5. Clone 64 blocks from 0 to 900,000.
+
+**The right answer** is that it succeeds, with no data write. Each of the source's copies has room
+for 55 more addresses. The ticket says that a clone shares them "however long ago they were
+written", and NOTES.md's rule 18 excepts only a count that's full.
+
+**It fails with `:no_space(21)`,** with the destination partly replaced, and does so again if it's
+retried. With 10 more physical blocks it succeeds, but stores block 22 a third time, for 261
+addresses in all. The claims allow this, since they judge the count after the clone has run.
+- Cloning just that block, from address 21, succeeds in place of step 5. So does step 5 with no
+  step 4, or with only 54 writes in it.
+- Of 10 blocks that I tried in step 4, 7 showed it. So did 253 clones with just 2 writes.
+- It isn't case 3 of the review above, where the source's counts were full before the call.
+
+### What else was tried
+All of it was through a caller in another project, and none of it went wrong.
+- 1,908 runs that opened and flushed a device on the real disk, with system calls made to fail by
+  strace at each step: once, twice running, or from then on. They covered adding to a log, starting
+  a new one, and flushing again after the failure.
+- 6,000 flushes with deadlines that cut most of them short, by four tasks with a device each, and
+  opens with deadlines among them.
+- 200 races of four processes to create in one folder, with a fifth opening it. One won each time.
+- 64 jobs writing an old build again, with indexes up to 128 MiB, regular patterns as data, a build
+  that 128 jobs first wrote, half the jobs writing new blocks, and several writing the same file.
+  At most 0.5% was stored again.
+- Kept devices of 0 and of 2^36 logical blocks, with no physical blocks, and with a 1 GiB index.
+  9,000 flushes of one block, and 2,000 reopenings in a process that may have 64 files open.
+- A link, a folder or a pipe in place of one of the device's own files, and a folder that was made
+  by the version before clones.
+- 300 copies of a folder by `cp -a`, while it was being flushed. All opened whole but one, for which
+  `cp` had failed, and that one was refused as `:damaged`.
+
+### For the owner to decide
+6. **Opening a nearly empty device can take all the memory that it once used.** Write 1,048,576
+   different blocks, discard all but the last, and flush. The folder takes 1.3 MiB, but a new
+   process that opens it takes 4 GiB, for one block. NOTES.md says that freed copies keep their
+   memory, but not that a restart takes it again. Should open take memory only for what's in use?
+7. **A large index makes every flush slow.** With a 256 MiB index and 1,000,000 blocks written, a
+   flush of one more block takes 0.4 s, where README.md gives 6 ms to 10 ms for the default. The
+   limit on what flushes write allows it. Should README.md warn of it where it offers a larger index?
