@@ -1,0 +1,43 @@
+// Folders that are copied, with hard links or without.
+
+import dedup { KeptDevice }
+import file_details
+import grants
+import io
+import system { FakeDisk }
+import ../helpers { blocks, holds }
+
+with Fs, Disk, FileInfo, FileControl = FakeDisk.new()
+
+fn open(folder: Str) -> KeptDevice { KeptDevice.open(grants.writable("./{folder}")) }
+
+fn make_original() {
+  var kept = KeptDevice.create(grants.writable("./a"), 1000, 100)
+  kept.write(0, blocks([1, 2]))
+  kept.flush()
+}
+
+fn write_and_flush(folder: Str, address: Int, numbers: [Int]) {
+  var kept = open(folder)
+  kept.write(address, blocks(numbers))
+  kept.flush()
+}
+
+// This is `cp -al`.
+fn link_folder(from: Str, to: Str) {
+  io.make_folders("./{to}")
+  for name in io.list_names("./{from}") {
+    file_details.make_hard_link("./{from}/{name}", "./{to}/{name}")
+  }
+}
+
+test "a folder and its hard-linked copy each keep their own last flush" {
+  make_original()
+  link_folder("a", "s")
+  (is_copy_first, is_written) = (each(false, true), each(true, false))
+  if not is_copy_first { write_and_flush("a", 1, [3]) }
+  write_and_flush("s", 2, [4].repeat(Int(is_written)))
+  if is_copy_first { write_and_flush("a", 1, [3]) }
+  expect holds(open("a").device, 0, [1, 3, 0])
+  expect holds(open("s").device, 0, [1, 2, if is_written { 4 } else { 0 }])
+}
