@@ -31,11 +31,14 @@ None.
 15. One device has a folder at a time, and the package reaches no other folder.
 16. A flush needs no free physical blocks. Over a device's life, flushes write at most three times
     the blocks written or discarded and the index's size for each flush, and the folder doesn't keep
-    growing. Flushes that fail don't count toward that.
+    growing. Flushes that fail don't count toward that, and nor does one that writes the whole of a
+    folder that has been copied by hard links.
 17. After a clone succeeds, the destination reads exactly as the source does, and no other address
     has changed. Writing or discarding either range afterwards never changes the other.
 18. A clone shares each of the source's copies whose count isn't full, however long ago it was
     written and whatever the size of the index.
+19. Nothing that I do with one folder's device changes what another folder opens as, even if their
+    files are hard links to each other.
 
 ## Other rules that a user would notice
 - Only create, flush and open touch the disk, so the other calls never fail because of it.

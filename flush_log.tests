@@ -4,6 +4,7 @@ with Fs, Disk, FileInfo, FileControl = FakeDisk.new()
 
 fn flush(after: End, values: [Text]) -> End {
   var writer = Writer(io.open_to_write("log"), after)
+  writer.pass_over(Fs.files["log"].size)
   for value in values { writer.add(value) }
   writer.finish()
 }
@@ -51,6 +52,29 @@ test "a log that's short, or that's another's, is noticed" {
   size = each(0, 3, 10, 4096, 8191)
   Fs.files["log"].truncate(size)
   expect read_values(end) is none
+  Fs.files["log"].clear()
   expect flush(flush(empty, ["other"]), ["second"]).size == end.size
+  expect read_values(end) is none
+}
+
+test "logs that share a file each pass over the other's flushes, and over part of one" {
+  shared = flush(empty, ["a"])
+  var mine = shared, theirs = shared
+  for round in 0..3 {
+    mine = flush(mine, ["m{round}"])
+    Fs.files["log"].grow_by(round * 100, 0xff)
+    theirs = flush(flush(theirs, []), ["t{round}"])
+  }
+
+  expect read_values(mine) == ["a", "m0", "m1", "m2"]
+  expect read_values(theirs) == ["a", "t0", "t1", "t2"] and read_values(shared) == ["a"]
+}
+
+test "a changed link is noticed" {
+  first = flush(flush(empty, ["a"]), ["b"])
+  _ = flush(first, ["other"])
+  end = flush(first, ["c"])
+  (at, bits) = (end.resumed + each(0..16), each(u8(1), 0x10, 0x20, 0x30, 0xff))
+  Fs.files["log"][at] ^= bits
   expect read_values(end) is none
 }

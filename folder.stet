@@ -4,6 +4,10 @@
 // effect when the log is renamed, which is after its bytes are on the disk. So whatever a crash
 // leaves past that end is ignored, and a log that's cut short or changed can't pass for an earlier
 // flush. A flush that saves the whole device writes a new log, and then removes the old one.
+//
+// Any file may be a hard link to another folder's, and a package can't ask whether it is. Only the
+// names are this folder's own. So bytes past the log's end may be another folder's last flush, and
+// a flush goes after them. It never changes or cuts off bytes that it didn't add itself.
 
 must only panic explicitly
 
@@ -36,25 +40,37 @@ const log_prefix = "dedup-log-"
 
 data Flush { number: Size, end: End }
 
-fn Flush.name(self) -> Text { "{log_prefix}{@number}-{@end.size}-{@end.checksum}" }
+fn Flush.name(self) -> Text {
+  var name = "{log_prefix}{@number}-{@end.size}-{@end.checksum}"
+  if @end.resumed > 0 { name.add("-resumed-{@end.resumed}") }
+  name
+}
 
 fn Flush.from_name(name: Str) -> Flush? {
-  [number, size, checksum] = (try name.strip_prefix(log_prefix)).split('-').list() else return none
-  end = End { size: try Size.of(try size.to_int()), checksum: try checksum.to_u64() }
-  flush = Flush { number: try Size.of(try number.to_int()), end }
+  words = (try name.strip_prefix(log_prefix)).split('-').list()
+  [number, size, checksum, ..] = words else return none
+  end = End { size: try size_in(size), checksum: try checksum.to_u64() }
+  var flush = Flush { number: try size_in(number), end }
+  if words is [_, _, _, "resumed", at] { flush.end.resumed = try size_in(at) }
   if flush.name() == name { flush } else { none }
 }
+
+fn size_in(word: Str) -> Size? { Size.of(try word.to_int()) }
 
 // A crash can leave the old log beside a new one.
 fn latest_in(names: [Text]) -> Flush? {
   names.filter_map(name => Flush.from_name(name)).max_by(flush => flush.number)
 }
 
+// The log's file from `start` on, which no other folder can add to while this has it locked.
+type Tail { log: io.File, start: Size }
+
 pub unique type Folder {
   files: grants.Writable,
   lock: io.File,
   last: Flush?,          // The one that the log is named for.
   begun: Flush? = none,  // A rename that failed may still have named it for this one.
+  tail: Tail? = none,    // It's kept until a flush has taken effect, or has been cut off.
 }
 
 // Takes a folder that has no device. It has one once a flush has taken effect.
@@ -97,10 +113,16 @@ fn take_lock(edit files: grants.Writable, mode: system.OpenMode) -> io.File?
     fail e
   }
 
-  match Disk.lock(lock.handle, 0, 1, :exclusive) {
-    :done => lock
-    :failed(:busy) => fail Error.in_use
-    :failed(reason) => fail lock.error(reason)
+  if not try_lock(lock) { fail Error.in_use }
+  lock
+}
+
+// Returns false if another handle has it locked.
+fn try_lock(file: io.File) -> Bool fails io.Error {
+  match Disk.lock(file.handle, 0, 1, :exclusive) {
+    :done => true
+    :failed(:busy) => false
+    :failed(reason) => fail file.error(reason)
   }
 }
 
@@ -126,8 +148,8 @@ pub fn Folder.flush(
   claim if succeeds { grants.Writable.rename returned _ }
 
   @tidy()
-  is_whole =
-    @last is not some(last) or should_start_again(last.end.size, changed_bytes, whole_bytes)
+  @tail = @take_tail()
+  is_whole = @tail is not some(tail) or should_start_again(tail.start, changed_bytes, whole_bytes)
   @save(is_whole, fill) catch e {
     // This gives a full disk its space back. If it can't, the next flush tries again.
     @tidy() catch _ {}
@@ -139,6 +161,16 @@ pub fn Folder.flush(
   if @lock.size() == 0 { @mark() }
 }
 
+// Returns none if there's no log, or if another folder is adding to its file.
+fn Folder.take_tail(edit self) -> Tail? fails Error | io.Error {
+  last = try @last
+  log = @files.open(last.name(), :write, none)
+  if not try_lock(log) { return none }
+  start = log.size()
+  if start < last.end.size { fail Error.damaged }
+  Tail { log, start }
+}
+
 fn Folder.save(edit self, is_whole: Bool, fill: fn(edit Writer, Bool) fails io.Error)
     fails io.Error {
   (name, start) = if not is_whole and @last is some(last) {
@@ -148,13 +180,20 @@ fn Folder.save(edit self, is_whole: Bool, fill: fn(edit Writer, Bool) fails io.E
   }
 
   var writer = Writer(@files.open(name, if is_whole { :create_new } else { :write }, none), start)
+  if not is_whole and @tail is some(tail) { writer.pass_over(tail.start) }
   fill(edit writer, is_whole)
   end = writer.finish()
   number = Size.of((@last?.number else 0) + 1) else panic("no device lives that long")
   next = Flush { number, end }
   @begun = next
   @files.rename(name, next.name())
-  @last = next
+  @take_effect(next)
+}
+
+fn Folder.take_effect(edit self, flush: Flush) {
+  @last = flush
+  @begun = none
+  @tail = none
 }
 
 // Removes all but the last flush to have taken effect. Fails with :damaged if someone else has
@@ -162,7 +201,7 @@ fn Folder.save(edit self, is_whole: Bool, fill: fn(edit Writer, Bool) fails io.E
 fn Folder.tidy(edit self) fails Error | io.Error {
   names = @files.readable.list_names(".")
   latest = latest_in(names)
-  if latest is not none and latest == @begun { @last = latest }
+  if latest is some(named) and latest == @begun { @take_effect(named) }
   if latest != @last or not names.has(lock_name) { fail Error.damaged }
   if names.has(draft_name) { @files.remove(draft_name) }
   last = latest else return
@@ -175,11 +214,9 @@ fn Folder.tidy(edit self) fails Error | io.Error {
     }
   }
 
-  // Bytes whose sync failed can't just be written again. They have to be cut off first.
-  log = @files.open(last.name(), :write, none)
-  size = log.size()
-  if size < last.end.size { fail Error.damaged }
-  if size > last.end.size { log.resize(last.end.size) }
+  // These bytes are from a flush of this device's that failed, so no folder has a name for them.
+  if @tail is some(tail) and tail.log.size() > tail.start { tail.log.resize(tail.start) }
+  @tail = none
 }
 
 // This has a handle of its own, since one whose sync has failed can't be used again.

@@ -147,6 +147,27 @@ test "a kill at any step of a flush, even one whose sync failed, doesn't harm th
   }
 }
 
+test "what a crash or a failure leaves in the log doesn't make a flush write the whole device" {
+  var kept = KeptDevice.create(fake_folder(), 400, 400, min_index_bytes)
+  kept.write(0, blocks(run(1, 400)))
+  kept.flush()
+  (step, is_cut) = (each(0..4), each(false, true))
+  for round in 0..5 {
+    kept.write(round, blocks([9999]))
+    if is_cut { Disk.power_loss_after = step } else { Disk.failing_changes = [step] }
+    _ = try_flush(edit kept)
+    Disk.failing_changes = []
+    if is_cut { kept = after_power_cut(kept, round) }
+
+    calls = Disk.write_at.calls.size
+    kept.write(round, blocks([1000 + round]))
+    kept.flush()
+    expect Disk.write_at.calls[calls..].sum(call => call.args.data.size) < min_index_bytes
+  }
+
+  expect holds(after_power_cut(kept, 0).device, 0, run(1000, 5) + run(6, 395))
+}
+
 test "an interrupted create leaves an empty device, or none and room for one" {
   if each(false, true) {
     Disk.power_loss_after = each(0..max_changes)
