@@ -68,9 +68,10 @@ type Tail { log: io.File, start: Size }
 pub unique type Folder {
   files: grants.Writable,
   lock: io.File,
-  last: Flush?,          // The one that the log is named for.
-  begun: Flush? = none,  // A rename that failed may still have named it for this one.
-  tail: Tail? = none,    // It's kept until a flush has taken effect, or has been cut off.
+  new_lock: io.File? = none,  // A rename that failed may have put this in its place.
+  last: Flush?,               // The one that the log is named for.
+  begun: Flush? = none,       // A rename that failed may still have named it for this one.
+  tail: Tail? = none,         // It's kept until a flush has taken effect, or has been cut off.
 }
 
 // Takes a folder that has no device. It has one once a flush has taken effect.
@@ -113,8 +114,13 @@ fn take_lock(edit files: grants.Writable, mode: system.OpenMode) -> io.File?
     fail e
   }
 
-  if not try_lock(lock) { fail Error.in_use }
+  // If the sizes differ, a device has marked the folder since this file was opened.
+  if not try_lock(lock) or lock.size() != lock_bytes(files) { fail Error.in_use }
   lock
+}
+
+fn lock_bytes(files: grants.Writable) -> Int? fails io.Error {
+  files.readable.stat(lock_name)?.size
 }
 
 // Returns false if another handle has it locked.
@@ -145,7 +151,7 @@ pub fn Folder.flush(
 ) fails Error | io.Error {
   // The log is only renamed once its bytes are on the disk, and a flush only succeeds if it was.
   claim before grants.Writable.rename(_, _, _, durable) { durable and Writer.finish returned _ }
-  claim if succeeds { grants.Writable.rename returned _ }
+  claim if succeeds { Folder.save returned _ }
 
   @tidy()
   @tail = @take_tail()
@@ -158,7 +164,8 @@ pub fn Folder.flush(
 
   // While an old log is there, removing the new one would bring back an earlier flush.
   if is_whole { @tidy() }
-  if @lock.size() == 0 { @mark() }
+  if lock_bytes(@files) == 0 { @mark() }
+  if @new_lock.take() is some(lock) { @lock = lock }
 }
 
 // Returns none if there's no log, or if another folder is adding to its file.
@@ -173,6 +180,8 @@ fn Folder.take_tail(edit self) -> Tail? fails Error | io.Error {
 
 fn Folder.save(edit self, is_whole: Bool, fill: fn(edit Writer, Bool) fails io.Error)
     fails io.Error {
+  claim if succeeds { grants.Writable.rename returned _ }
+
   (name, start) = if not is_whole and @last is some(last) {
     (last.name(), last.end)
   } else {
@@ -219,9 +228,12 @@ fn Folder.tidy(edit self) fails Error | io.Error {
   @tail = none
 }
 
-// This has a handle of its own, since one whose sync has failed can't be used again.
-fn Folder.mark(edit self) fails io.Error {
-  file = @files.open(lock_name, :write, none)
+// Replaces the lock's file, since writing in it would also mark a linked folder that has no log.
+fn Folder.mark(edit self) fails Error | io.Error {
+  file = @files.open(draft_name, :create_new, none)
+  if not try_lock(file) { fail Error.in_use }
   file.write_at(0, lock_text)
   file.sync()
+  @new_lock = file
+  @files.rename(draft_name, lock_name)
 }

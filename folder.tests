@@ -54,6 +54,18 @@ test "a folder is in use until it's let go" {
   expect read_log().last() == 9
 }
 
+test "it stays in use if a call fails as its lock's file is replaced" {
+  var folder = make(0)
+  Disk.failing_calls = [each(0..64)]
+  flush(edit folder, 1) catch io.Error(_) {}
+  Disk.failing_calls = []
+  expect read_log() fails Error.in_use
+  flush(edit folder, 2)
+  expect read_log() fails Error.in_use
+  expect Fs.files[lock_name].size > 0 and Fs.files.size == 2
+  flush(edit folder, 3)
+}
+
 test "a folder that has lost either file is damaged, and still has a device" {
   _ = make(2)
   name = each(Text(lock_name), log_name())

@@ -41,3 +41,10 @@ test "a folder and its hard-linked copy each keep their own last flush" {
   expect holds(open("a").device, 0, [1, 3, 0])
   expect holds(open("s").device, 0, [1, 2, if is_written { 4 } else { 0 }])
 }
+
+test "a linked copy of a create that was interrupted still has no device, once it's made again" {
+  Fs.files["a/dedup-device"] = []
+  link_folder("a", "s")
+  make_original()
+  expect open("s") fails :no_device
+}

@@ -8,8 +8,8 @@ import ../helpers { blocks, holds, let_go, reopen, run, used }
 with Fs, Disk, FileInfo, FileControl = FakeDisk.new()
 
 // A flush or a create makes fewer changes than this, and fewer calls than that.
-const max_changes = 13
-const max_calls = 48
+const max_changes = 18
+const max_calls = 64
 
 fn try_flush(edit kept: KeptDevice) -> Bool {
   kept.flush() catch :disk(_) { return false }
