@@ -31,6 +31,18 @@ fn link_folder(from: Str, to: Str) {
   }
 }
 
+// This is `cp from/* to/`.
+fn copy_files(from: Str, to: Str) {
+  io.make_folders("./{to}")
+  for name in io.list_names("./{from}") { io.save("./{to}/{name}", io.read("./{from}/{name}")) }
+}
+
+fn expect_refusal(folder: Str) {
+  before = copy Fs.files
+  expect open(folder) fails :damaged
+  expect Fs.files == before
+}
+
 test "a folder and its hard-linked copy each keep their own last flush" {
   make_original()
   link_folder("a", "s")
@@ -47,4 +59,39 @@ test "a linked copy of a create that was interrupted still has no device, once i
   link_folder("a", "s")
   make_original()
   expect open("s") fails :no_device
+}
+
+test "a backup that's copied over a later flush is refused, and opens in an empty folder" {
+  make_original()
+  copy_files("a", "backup")
+  for _ in 0..each(3, 2, 1) { write_and_flush("a", 0, [3]) }
+  copy_files("backup", "a")
+  expect_refusal("a")
+  copy_files("backup", "restored")
+  expect holds(open("restored").device, 0, [1, 2])
+}
+
+test "another device's files that are copied into a folder are refused" {
+  make_original()
+  _ = KeptDevice.create(grants.writable("./b"), 500, 50)
+  for _ in 0..2 { write_and_flush("b", 0, [3, 4]) }
+  copy_files("b", "a")
+  expect_refusal("a")
+}
+
+test "a backup that's copied over an open device fails its flushes, until it's taken out again" {
+  make_original()
+  copy_files("a", "backup")
+  var kept = open("a")
+  kept.write(0, blocks([3]))
+  kept.flush()
+  log = io.list_names("./backup").first_where(name => name.starts_with("dedup-log-"))
+    else panic("there's a log")
+  io.save("./a/{log}", io.read("./backup/{log}"))
+
+  before = copy Fs.files
+  expect kept.flush() fails :damaged
+  expect Fs.files == before
+  io.remove("./a/{log}")
+  kept.flush()
 }
