@@ -1,7 +1,10 @@
 # Notes
 
 ## Open questions about the spec
-None.
+- Should open accept two logs that only the last version could leave, and only by two crashes? It
+  took a flush that stopped before its name was synced, a power cut in the next, and a file system
+  that reorders changes to one folder. They can look just like a restored backup, so they're refused
+  by rule 20. Taking out the log with the lower number gives the later flush.
 
 ## Rules that must always hold
 1. I read back what I last wrote at an address, however jobs' writes are mixed, and zeros if I wrote
@@ -39,14 +42,16 @@ None.
     written and whatever the size of the index.
 19. Nothing that I do with one folder's device changes what another folder opens as, even if their
     files are hard links to each other.
+20. Open never picks between flushes that no crash could have left together. It refuses the folder
+    as damaged, and changes nothing. README.md says what a crash could have left.
 
 ## Other rules that a user would notice
 - Only create, flush and open touch the disk, so the other calls never fail because of it.
 - If the folder is missing, create makes it, and open finds no device. A kept device's files have
   names that start with `dedup-`, and other files in the folder are left alone.
 - A create that fails with the disk's error may leave an empty device, as an interrupted one may.
-- A flush fails as damaged if one of the folder's files has been removed, or the log cut short,
-  since the device was opened. It doesn't read the log again, so it doesn't notice altered bytes.
+- A flush fails as damaged if one of the folder's files has been removed, the log cut short, or
+  another log put there, since the device was opened. It works again once that log is taken out.
 - Open needs to be able to write in the folder, for its lock, though it changes nothing there.
 - The blocks before an old run's first sample are stored before they're shared. So physical use can
   fall during a write.

@@ -134,3 +134,29 @@ pub fn read(file: io.File, end: End, accept: fn([u8]) -> Bool) -> Bool fails io.
 
   checksum == end.checksum
 }
+
+// Returns none if it isn't as it was written.
+pub fn first_frame(file: io.File, end: End) -> List<u8>? fails io.Error {
+  var first: List<u8>? = none
+  _ = read(file, end, frame => {
+    first = copy frame
+    false
+  })
+
+  first
+}
+
+// Whether the file's first flush ends there. It goes by the frames' sizes, and checks no more.
+pub fn is_one_flush(file: io.File, end: End) -> Bool fails io.Error {
+  var at = 0
+  while at < end.size {
+    decreases end.size - at
+
+    head = file.read_exact(at, size_bytes) else return false
+    size = Int(head.load_le32(0))
+    if size == 0 { return (at + size_bytes).round_up(disk_block) == end.size }
+    at += size_bytes + size + checksum_bytes
+  }
+
+  false
+}

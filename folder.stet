@@ -3,7 +3,8 @@
 // The log's name says where the last flush ended, and has the checksum up to there. A flush takes
 // effect when the log is renamed, which is after its bytes are on the disk. So whatever a crash
 // leaves past that end is ignored, and a log that's cut short or changed can't pass for an earlier
-// flush. A flush that saves the whole device writes a new log, and then removes the old one.
+// flush. A flush that saves the whole device writes a new log, and then removes the old one. So
+// a crash can leave two logs, but only if the later one's name says that it replaces the earlier.
 //
 // Any file may be a hard link to another folder's, and a package can't ask whether it is. Only the
 // names are this folder's own. So bytes past the log's end may be another folder's last flush, and
@@ -38,11 +39,16 @@ const lock_text = "This folder has a dedup device. All of its dedup- files are n
 const draft_name = "dedup-draft"
 const log_prefix = "dedup-log-"
 
-data Flush { number: Size, end: End }
+data Flush {
+  number: Size,
+  end: End,
+  replaces: u64? = none,  // The checksum of the flush before, if this one started a new log.
+}
 
 fn Flush.name(self) -> Text {
   var name = "{log_prefix}{@number}-{@end.size}-{@end.checksum}"
   if @end.resumed > 0 { name.add("-resumed-{@end.resumed}") }
+  if @replaces is some(checksum) { name.add("-replaces-{checksum}") }
   name
 }
 
@@ -52,14 +58,15 @@ fn Flush.from_name(name: Str) -> Flush? {
   end = End { size: try size_in(size), checksum: try checksum.to_u64() }
   var flush = Flush { number: try size_in(number), end }
   if words is [_, _, _, "resumed", at] { flush.end.resumed = try size_in(at) }
+  if words is [_, _, _, "replaces", replaced] { flush.replaces = replaced.to_u64() }
   if flush.name() == name { flush } else { none }
 }
 
 fn size_in(word: Str) -> Size? { Size.of(try word.to_int()) }
 
-// A crash can leave the old log beside a new one.
-fn latest_in(names: [Text]) -> Flush? {
-  names.filter_map(name => Flush.from_name(name)).max_by(flush => flush.number)
+// The latest is last.
+fn flushes_in(names: [Text]) -> List<Flush> {
+  names.filter_map(name => Flush.from_name(name)).sorted_by(flush => flush.number)
 }
 
 // The log's file from `start` on, which no other folder can add to while this has it locked.
@@ -70,8 +77,10 @@ pub unique type Folder {
   lock: io.File,
   new_lock: io.File? = none,  // A rename that failed may have put this in its place.
   last: Flush?,               // The one that the log is named for.
-  begun: Flush? = none,       // A rename that failed may still have named it for this one.
-  tail: Tail? = none,         // It's kept until a flush has taken effect, or has been cut off.
+  replaced: Flush? = none,    // Its log is still to be removed.
+  are_names_synced: Bool,
+  begun: Flush? = none,  // A rename that failed may still have named it for this one.
+  tail: Tail? = none,    // It's kept until a flush has taken effect, or has been cut off.
 }
 
 // Takes a folder that has no device. It has one once a flush has taken effect.
@@ -83,27 +92,57 @@ pub fn Folder.create(take files: grants.Writable) -> Folder fails Error | io.Err
   lock = take_lock(edit files, mode) else fail Error.already_a_device
   if has_log(files) or lock.size() > 0 { fail Error.already_a_device }
   files.sync_parent(lock_name)
-  Folder { files, lock, last: none }
+  Folder { files, lock, last: none, are_names_synced: true }
 }
 
 // Takes a folder that has a device, and gives `accept` its frames, as `flush_log.read` does.
-pub fn Folder.open(take files: grants.Writable, accept: fn([u8]) -> Bool) -> Folder
-    fails Error | io.Error {
+// `could_be_one_device` is given the first frames of two logs, if their names don't say.
+pub fn Folder.open(
+  take files: grants.Writable,
+  could_be_one_device: pure fn([u8], [u8]) -> Bool,
+  accept: fn([u8]) -> Bool,
+) -> Folder fails Error | io.Error {
   // This comes first, so that a device that's being created isn't taken for a damaged one.
   had_log = has_log(files)
   lock = take_lock(edit files, :write) else fail if had_log { Error.damaged } else { :no_device }
-  last = latest_in(files.readable.list_names("."))
-    else fail if lock.size() > 0 { Error.damaged } else { :no_device }
+  var flushes = flushes_in(files.readable.list_names("."))
+  last = flushes.pop() else fail if lock.size() > 0 { Error.damaged } else { :no_device }
+  replaced = flushes.pop()
+  if not flushes.is_empty() { fail Error.damaged }
+  if replaced is some(earlier)
+      and not has_replaced(edit files, last, earlier, could_be_one_device) {
+    fail Error.damaged
+  }
+
   if not flush_log.read(files.open(last.name(), :read, none), last.end, accept) {
     fail Error.damaged
   }
 
-  Folder { files, lock, last }
+  Folder { files, lock, last, replaced, are_names_synced: false }
+}
+
+// Whether the later flush started a new log in place of the earlier one's.
+fn has_replaced(
+  edit files: grants.Writable,
+  later: Flush,
+  earlier: Flush,
+  could_be_one_device: pure fn([u8], [u8]) -> Bool,
+) -> Bool fails io.Error {
+  if later.number != earlier.number + 1 { return false }
+  if later.replaces is some(checksum) { return checksum == earlier.end.checksum }
+
+  // Versions before `replaces` and `resumed` didn't say, so all there is to go by is in the logs.
+  if earlier.replaces is not none or earlier.end.resumed > 0 { return false }
+  log = files.open(later.name(), :read, none)
+  flush_log.is_one_flush(log, later.end)
+    and flush_log.first_frame(log, later.end) is some(start)
+    and flush_log.first_frame(files.open(earlier.name(), :read, none), earlier.end) is some(other)
+    and could_be_one_device(start, other)
 }
 
 fn has_log(files: grants.Writable) -> Bool fails io.Error {
   names = files.readable.list_names(".") catch io.Error { reason: :missing, .. } { return false }
-  latest_in(names) is not none
+  not flushes_in(names).is_empty()
 }
 
 // Returns none if its file is missing and isn't to be created.
@@ -154,6 +193,10 @@ pub fn Folder.flush(
   claim if succeeds { Folder.save returned _ }
 
   @tidy()
+
+  // If a power cut could undo an earlier rename or removal but keep this flush's rename, it could
+  // leave two logs that open would refuse.
+  if not replace(edit @are_names_synced, false) { @files.sync_parent(lock_name) }
   @tail = @take_tail()
   is_whole = @tail is not some(tail) or should_start_again(tail.start, changed_bytes, whole_bytes)
   @save(is_whole, fill) catch e {
@@ -166,6 +209,7 @@ pub fn Folder.flush(
   if is_whole { @tidy() }
   if lock_bytes(@files) == 0 { @mark() }
   if @new_lock.take() is some(lock) { @lock = lock }
+  @are_names_synced = true
 }
 
 // Returns none if there's no log, or if another folder is adding to its file.
@@ -193,34 +237,33 @@ fn Folder.save(edit self, is_whole: Bool, fill: fn(edit Writer, Bool) fails io.E
   fill(edit writer, is_whole)
   end = writer.finish()
   number = Size.of((@last?.number else 0) + 1) else panic("no device lives that long")
-  next = Flush { number, end }
+  next = Flush { number, end, replaces: if is_whole { @last?.end.checksum } else { none } }
   @begun = next
   @files.rename(name, next.name())
   @take_effect(next)
 }
 
 fn Folder.take_effect(edit self, flush: Flush) {
+  if flush.replaces is not none { @replaced = @last }
   @last = flush
   @begun = none
   @tail = none
 }
 
 // Removes all but the last flush to have taken effect. Fails with :damaged if someone else has
-// changed the folder so that it no longer has that.
+// changed the folder so that it no longer has that, or has a flush that isn't this device's.
 fn Folder.tidy(edit self) fails Error | io.Error {
   names = @files.readable.list_names(".")
-  latest = latest_in(names)
-  if latest is some(named) and latest == @begun { @take_effect(named) }
-  if latest != @last or not names.has(lock_name) { fail Error.damaged }
+  flushes = flushes_in(names)
+  if @begun is some(begun) and flushes.has(begun) { @take_effect(begun) }
+  if flushes.last() != @last or not names.has(lock_name) { fail Error.damaged }
+  if flushes.any(flush => flush != @last and flush != @replaced) { fail Error.damaged }
   if names.has(draft_name) { @files.remove(draft_name) }
-  last = latest else return
-
-  for name in names {
-    if Flush.from_name(name) is some(other) and other != last {
-      // The flush that made the new log may have stopped before its name was on the disk.
-      @files.sync_parent(last.name())
-      @files.remove(name)
-    }
+  if @replaced is some(replaced) {
+    // The flush that made the new log may have stopped before its name was on the disk.
+    @files.sync_parent(lock_name)
+    @files.remove(replaced.name())
+    @replaced = none
   }
 
   // These bytes are from a flush of this device's that failed, so no folder has a name for them.

@@ -12,10 +12,14 @@ fn flush(edit folder: Folder, number: Int) {
 // The numbers of the flushes that are in the log.
 fn read_log() -> List<Int> {
   var numbers = List<Int>()
-  _ = Folder.open(fake_folder(), frame => {
-    numbers += bytes.try_decode<List<Int>>(frame) else return false
-    true
-  })
+  _ = Folder.open(
+    fake_folder(),
+    (_, _) => true,
+    frame => {
+      numbers += bytes.try_decode<List<Int>>(frame) else return false
+      true
+    },
+  )
 
   numbers
 }
@@ -27,7 +31,7 @@ fn make(flushes: Int) -> Folder {
 }
 
 fn log_name() -> Text {
-  (latest_in(Fs.files.keys()) else panic("there's a log")).name()
+  (flushes_in(Fs.files.keys()).last() else panic("there's a log")).name()
 }
 
 test "flushes are added to the log, until it would be over twice the whole" {
@@ -86,6 +90,27 @@ test "a flush fails as damaged if a file has gone or been cut short meanwhile" {
   }
 
   expect flush(edit folder, 2) fails Error.damaged
+}
+
+test "two flushes that stop at any steps, and then a power cut, leave logs that open together" {
+  flushes = each(1, 2)
+  var held: Folder? = make(flushes)
+  for number in flushes + 1..=flushes + 2 {
+    if edit held is some(folder) {
+      Disk.failing_changes = [each(0..10)] + [0].repeat(20)
+      flush(edit folder, number) catch io.Error(_) {}
+      Disk.failing_changes = []
+    }
+
+    if number == flushes + 1 and each(false, true) {
+      held = none
+      held = Folder.open(fake_folder(), (_, _) => true, _ => true)
+    }
+  }
+
+  held = none
+  Disk.restart(each(0..24))
+  expect read_log().last() is some(last) and last >= flushes
 }
 
 test "other files in the folder are left alone" {

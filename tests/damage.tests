@@ -78,11 +78,12 @@ test "a log is refused if its blocks change places, or another device's takes it
   expect open_last_flush_or_refuse()
 }
 
-test "bytes after the last flush do no harm, and nor does an earlier log beside it" {
+test "bytes after the last flush do no harm, but its log as it was earlier is refused beside it" {
   earlier = make_folder(3)
   Fs.files[log_in(Fs.files)].extend(blocks([7]))
-  for name, contents in earlier { Fs.files[name] = contents }
   expect not open_last_flush_or_refuse()
+  for name, contents in earlier { Fs.files[name] = contents }
+  expect open_last_flush_or_refuse()
 }
 
 test "removing a new log doesn't bring back the one that it replaced" {

@@ -16,17 +16,18 @@ data Flushed {
   name: Text,
   log: List<u8>,
   numbers: List<Int>,
+  capacity: Int,
   beside: Text?,  // The log that was still there when this one was written, if it was a new file.
 }
 
 fn is_log(name: Str) -> Bool { name.starts_with("dedup-log-") }
 
-fn last_flush(numbers: [Int], before: Flushed?) -> Flushed {
+fn last_flush(numbers: [Int], capacity: Int, before: Flushed?) -> Flushed {
   name = Fs.files.keys().first_where(each => is_log(each)) else panic("there's a log")
   log = copy Fs.files[name]
   var beside: Text? = none
   if before is some(earlier) and not log.starts_with(earlier.log) { beside = earlier.name }
-  Flushed { name, log, numbers: copy numbers, beside }
+  Flushed { name, log, numbers: copy numbers, capacity, beside }
 }
 
 fn keep_only(flushes: [Flushed]) {
@@ -40,7 +41,7 @@ fn draw_flushes(edit rng: random.Rng) -> List<Flushed> {
   for capacity in [size, size, size + 1] {
     Fs.files.clear()
     _ = KeptDevice.create(fake_folder(), size, capacity, min_index_bytes)
-    flushes.push(last_flush([0].repeat(size), none))
+    flushes.push(last_flush([0].repeat(size), capacity, none))
     for step in 0..9 {
       back = if step >= 2 and rng.below(4) == 0 { 1 + rng.below(2) } else { 0 }
       before = copy flushes[flushes.size - 1 - back]
@@ -50,7 +51,7 @@ fn draw_flushes(edit rng: random.Rng) -> List<Flushed> {
       var kept = KeptDevice.open(fake_folder())
       kept.write(0, blocks(written))
       kept.flush()
-      flushes.push(last_flush(written + before.numbers[written.size..], before))
+      flushes.push(last_flush(written + before.numbers[written.size..], capacity, before))
     }
   }
 
@@ -87,6 +88,33 @@ test "flushes open together only if a crash could have left them, and then as th
         keep_only([earlier, later, third])
         expect KeptDevice.open(fake_folder()) fails :damaged
       }
+    }
+  }
+}
+
+fn as_named_before(flush: Flushed) -> Flushed {
+  Flushed { ..flush, name: flush.name.cut_text("-replaces").0 }
+}
+
+fn number_of(flush: Flushed) -> Int {
+  flush.name.split('-').get(2)?.to_int() else panic("a log's name has its number")
+}
+
+test "an older version's flushes open together if the later is the next, new and of the same sizes" {
+  set_time_limit(120s)
+  var rng = random.new(each(0..4))
+  flushes = draw_flushes(edit rng).map(flush => as_named_before(flush))
+  for later in flushes {
+    for earlier in flushes {
+      if earlier.name == later.name or number_of(earlier) > number_of(later) { continue }
+      keep_only([earlier, later])
+      is_next = number_of(later) == number_of(earlier) + 1 and later.capacity == earlier.capacity
+      expect opens_as(later) == (is_next and later.beside is not none)
+      if later.beside is none or not is_next { continue }
+
+      var kept = KeptDevice.open(fake_folder())
+      kept.flush()
+      expect Fs.files.size == 2
     }
   }
 }
