@@ -2,7 +2,7 @@
 
 import dedup { Device, Error, Overlap, min_index_bytes }
 import random
-import ../helpers { blocks, holds, run, used, write_each }
+import ../helpers { blocks, holds, is_sample, run, used, write_each }
 
 const a = 1
 const b = 2
@@ -180,4 +180,21 @@ test "jobs that come and go share a second copy of a template, when there are to
   }
 
   expect holds(device, jobs * spacing, run(1, size))
+}
+
+test "a clone needs no space if its copies have room, though other addresses could share them" {
+  var device = Device(30_000, 6065, min_index_bytes)
+  write_each(edit device, 0, run(1, 64))
+  for job in 1..200 { device.clone(0, 100 * job, 64) }
+
+  // The recent table forgets the template, and one of its blocks gets a second copy.
+  write_each(edit device, 20_000, run(1000, 6000))
+  for number in 10_000..30_000 { write_each(edit device, 20_000, [number]) }
+  number = run(1, 64).last_where(each => not is_sample(each)) else panic("most aren't samples")
+  write_each(edit device, 27_000, [number].repeat(60))
+  expect used(device) == (18_860, 6065)
+
+  writes = device.work().data_writes
+  device.clone(0, 28_000, 64)
+  expect holds(device, 28_000, run(1, 64)) and device.work().data_writes == writes
 }

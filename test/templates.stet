@@ -1,0 +1,43 @@
+// Templates that are cloned hundreds of times, on devices with enough other work that the index
+// forgets them.
+
+import dedup { Device }
+import random
+import ./support/builds { Blocks, Jobs, Wrong, check_build, equal_files, write_build }
+
+fn numbers(first: Int, count: Int) -> List<Int> { List.filled_by(count, i => first + i) }
+
+fn write_each(edit device: any Blocks, address: Int, blocks: [Int]) {
+  var rng = random.new(1)
+  jobs = Jobs { count: 1, call: 1 }
+  write_build(edit device, address, blocks, equal_files(1, blocks.size), jobs, edit rng)
+}
+
+fn check_use(device: Device, logical: Int, physical: Int) {
+  usage = device.usage()
+  if usage.logical_used != logical or usage.physical_used != physical {
+    fail Wrong { what: "the use isn't {logical} and {physical}, in {usage}" }
+  }
+}
+
+fn check_copies_with_room(physical_blocks: dedup.Capacity) {
+  var device = Device(2_097_152, physical_blocks)
+  write_each(edit device, 0, numbers(1, 64))
+  for job in 1..200 { device.clone(0, 100 * job, 64) }
+  write_each(edit device, 1_000_000, numbers(1_000_000, 400_000))
+  write_each(edit device, 500_000, [22].repeat(60))
+
+  writes = device.work().data_writes
+  device.clone(0, 900_000, 64)
+  check_use(device, 412_924, 400_065)
+  check_build(device, 900_000, numbers(1, 64))
+
+  // That clone has left room for all of these.
+  for job in 1..55 { device.clone(0, 900_000 + 100 * job, 64) }
+  if device.work().data_writes != writes { fail Wrong { what: "a clone stored a block" } }
+}
+
+fn main() {
+  check_copies_with_room(400_065)
+  check_copies_with_room(400_075)
+}
