@@ -37,6 +37,10 @@ pub fn Device.clone(edit self, source: Int, destination: Int, count: Int) fails 
       and @has_no_room(destination + cloned, @contents(source + cloned))
   }
 
+  claim if is_in_range and not overlaps and (old self).has_room_for(source, destination, count) {
+    succeeds and @has_stored_nothing(old self)
+  }
+
   claim @has_worked_for(old self, max(0, count))
 
   @check_range(source, count)
@@ -122,6 +126,39 @@ pub spec fn Device.is_cloned(
       if destination <= at < destination + count { source + at - destination } else { at }
     )
   }
+}
+
+// Whether each copy's count has room for all the addresses that a clone would add to it.
+pub spec fn Device.has_room_for(self, source: Int, destination: Int, count: Int) -> Bool {
+  references = @store.mapping.references
+  every id in 1..references.size {
+    references[id] + @added_addresses(id, source, destination, count) <= 255
+  }
+}
+
+// How many of the destination's addresses don't have the copy, where the source's does.
+pub spec fn Device.added_addresses(
+  self,
+  id: Int,
+  source: Int,
+  destination: Int,
+  count: Int,
+) -> Int {
+  claim result >= 0
+
+  if count <= 0 { return 0 }
+  last = count - 1
+  @added_addresses(id, source, destination, last)
+    + Int(@copy_at(source + last) == id and @copy_at(destination + last) != id)
+}
+
+pub spec fn Device.copy_at(self, address: Int) -> CopyId {
+  if 0 <= address < @size() { @store.mapping.copies.get(address) } else { no_copy }
+}
+
+pub spec fn Device.has_stored_nothing(self, before: Device) -> Bool {
+  @work().data_writes <= before.work().data_writes
+    and @usage().physical_used <= before.usage().physical_used
 }
 
 // Whether the address has a copy that no more addresses can share.
