@@ -39,7 +39,8 @@
 17. After a clone succeeds, the destination reads exactly as the source does, and no other address
     has changed. Writing or discarding either range afterwards never changes the other.
 18. A clone shares each of the source's copies whose count isn't full, however long ago it was
-    written and whatever the size of the index.
+    written and whatever the size of the index. If each has room, when the call begins, for the
+    addresses that the clone adds, then the clone succeeds and stores nothing.
 19. Nothing that I do with one folder's device changes what another folder opens as, even if their
     files are hard links to each other.
 20. Open never picks between flushes that no crash could have left together. It refuses the folder
@@ -56,8 +57,8 @@
 - The blocks before an old run's first sample are stored before they're shared. So physical use can
   fall during a write.
 - Once over 127 addresses share a copy, cloning it asks the index too, as a write does. So it can
-  read pages, and can move addresses to another copy with the same bytes. The index then goes on
-  naming any other copy that it knows, and not the source's.
+  read pages, and the index goes on naming any other copy that it knows, and not the source's. Once
+  it has succeeded, the clone can move its own addresses to such a copy. It moves no others.
 - A freed copy is forgotten: writing its bytes again stores them again.
 - Memory for the storage is taken as it's first written, up to 2 MiB at a time, and is kept when
   copies are freed. The map's memory is freed when a whole stretch of addresses holds zeros.

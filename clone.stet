@@ -47,7 +47,7 @@ pub fn Device.clone(edit self, source: Int, destination: Int, count: Int) fails 
   @check_range(destination, count)
   if (source - destination).abs() < count { fail Overlap {} }
 
-  var done: Size = 0
+  var done: Size = 0, leads = List<Placement>()
   while done < count {
     invariant @is_cloned(old self, source, destination, min(done, count))
     invariant @has_worked_for(old self, min(done, count))
@@ -58,7 +58,7 @@ pub fn Device.clone(edit self, source: Int, destination: Int, count: Int) fails 
     if @store.mapping.copies.get(from) != no_copy {
       // Most of the time goes on fetching each block, to fingerprint it for the index.
       if done + 1 < count { @store.prefetch(from + 1) }
-      if not @clone_block(from, to) { fail Error.no_space(done) }
+      if not @clone_block(from, to, edit leads) { fail Error.no_space(done) }
       done += 1
     } else if @store.mapping.copies.get(to) != no_copy {
       @store.clear(to)
@@ -68,11 +68,16 @@ pub fn Device.clone(edit self, source: Int, destination: Int, count: Int) fails 
       done += max(1, min(copies.skip_zeros(from) - from, copies.skip_zeros(to) - to))
     }
   }
+
+  // A lead moves an address to another copy, which may be the source's. So none is followed while
+  // the clone could still need that room, and those for other addresses would take the next
+  // clone's.
+  @follow(leads.filter(lead => destination <= lead.address < destination + count))
 }
 
 // Clones a block that isn't zeros. Returns false, with the destination as it was, if there's no
-// room.
-fn Device.clone_block(edit self, from: Int, to: Int) -> Bool {
+// room. Any leads that the index finds are left for the caller.
+fn Device.clone_block(edit self, from: Int, to: Int, edit leads: List<Placement>) -> Bool {
   require 0 <= from < @size(), 0 <= to < @size()
   proved require from != to, @store.mapping.copies.get(from) != no_copy
   claim @store.differs_only_at(old @store, to)
@@ -88,8 +93,12 @@ fn Device.clone_block(edit self, from: Int, to: Int) -> Bool {
 
   print = fingerprint.of(@store.contents(from))
   own = @store.mapping.copies.get(from)
-  indexed = if is_crowded(@store.mapping.references[own]) { @look_up(print) } else { own }
-  prove @contents(from) == (old self).contents(from) and @contents(to) == (old self).contents(to)
+  indexed = if is_crowded(@store.mapping.references[own]) {
+    @look_up(print, edit leads)
+  } else {
+    own
+  }
+
   if not @store.share(from, to) {
     prove @has_full_count(from)
     is_placed = @place(to, copy @store.contents(from), print, no_copy, indexed)

@@ -342,16 +342,15 @@ inline fn Device.write_block(
     return true
   }
 
-  indexed = @look_up(print)
+  var leads = List<Placement>()
+  indexed = @look_up(print, edit leads)
+  if not leads.is_empty() { @follow(leads) }
   @place(address, data, print, equal_to, indexed)
 }
 
-// Asks the index for a usable copy, and follows the leads that it finds on the way.
-inline fn Device.look_up(edit self, print: Fingerprint) -> CopyId? {
-  var leads = List<Placement>()
-  indexed = @index.find(print, edit leads, (sought, id) => is_usable(@store, @marks, sought, id))
-  if not leads.is_empty() { @follow(leads) }
-  indexed
+// Asks the index for a usable copy, and adds the leads that it finds on the way.
+inline fn Device.look_up(edit self, print: Fingerprint, edit leads: List<Placement>) -> CopyId? {
+  @index.find(print, edit leads, (sought, id) => is_usable(@store, @marks, sought, id))
 }
 
 // Shares or stores a block that isn't zeros and has been looked up. Returns false if there's no

@@ -128,12 +128,15 @@ pub fn PlainDevice.write(edit self, address: Int, data: [u8]) {
 
 // The ranges have to be on the device, and apart.
 pub fn PlainDevice.clone(edit self, source: Int, destination: Int, count: Int) {
+  var leads = List<Placement>()
   for i in 0..count {
-    if not @clone_block(source + i, destination + i) { fail Error.no_space(i) }
+    if not @clone_block(source + i, destination + i, edit leads) { fail Error.no_space(i) }
   }
+
+  @follow(leads.filter(lead => destination <= lead.address < destination + count))
 }
 
-fn PlainDevice.clone_block(edit self, from: Int, to: Int) -> Bool {
+fn PlainDevice.clone_block(edit self, from: Int, to: Int, edit leads: List<Placement>) -> Bool {
   if @copies[from] == 0 {
     @point(to, 0)
     return true
@@ -141,8 +144,8 @@ fn PlainDevice.clone_block(edit self, from: Int, to: Int) -> Bool {
 
   data = copy @stored[@copies[from]]
   print = fingerprint(data)
-  known = if @references[@copies[from]] >= 128 { @look_up(print) } else { @copies[from] }
   id = @copies[from]
+  known = if @references[id] >= 128 { @find(print, edit leads) else 0 } else { id }
   if @references[id] == 255 and @copies[to] != id { return @write_hinted(to, data, print, known) }
   @point(to, id)
   @note_next(to, id)
@@ -163,12 +166,13 @@ fn PlainDevice.write_block(edit self, address: Int, data: [u8]) -> Bool {
   }
 
   print = fingerprint(data)
-  @write_hinted(address, data, print, @look_up(print))
-}
-
-fn PlainDevice.look_up(edit self, print: u64) -> Int {
   var leads = List<Placement>()
   known = @find(print, edit leads) else 0
+  @follow(leads)
+  @write_hinted(address, data, print, known)
+}
+
+fn PlainDevice.follow(edit self, leads: [Placement]) {
   for lead in leads {
     own = @copies[lead.address]
     if lead.id != own and own != 0 and @can_share(lead.id, copy @stored[own]) {
@@ -176,8 +180,6 @@ fn PlainDevice.look_up(edit self, print: u64) -> Int {
       @record(lead.print, lead.id)
     }
   }
-
-  known
 }
 
 fn PlainDevice.write_hinted(edit self, address: Int, data: [u8], print: u64, known: Int) -> Bool {
