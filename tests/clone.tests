@@ -198,3 +198,12 @@ test "a clone needs no space if its copies have room, though other addresses cou
   device.clone(0, 28_000, 64)
   expect holds(device, 28_000, run(1, 64)) and device.work().data_writes == writes
 }
+
+test "later clones share a template's second copy, when the index has forgotten it" {
+  var device = Device(3000, 17, min_index_bytes)
+  write_each(edit device, 0, run(1, 8))
+  for job in 1..=255 { device.clone(0, 8 * job, 8) }
+  for number in 1000..200_000 { write_each(edit device, 2999, [number]) }
+  device.clone(0, 2048, 8)
+  expect holds(device, 2048, run(1, 8)) and used(device) == (2057, 17)
+}
