@@ -1,5 +1,4 @@
-import random
-import ./helpers { blocks, holds, used }
+import ./helpers { blocks, colliding, holds, used }
 
 test "blocks read back as they were written, and as zeros until then" {
   var device = Device(5, 4)
@@ -118,14 +117,6 @@ test "a fingerprint that leads to a copy that's been reused does no harm" {
   device.write(0, blocks([1]))
   device.write(0, blocks([2, 1]))
   expect holds(device, 0, [2, 1])
-}
-
-// The first word's low half cancels the fingerprint's first key, so its high half isn't hashed.
-fn colliding(variant: u32) -> [u8; block_size] {
-  var data = [u8(0); block_size], keys = random.new(1)
-  data.store_le32(0, u32.wrap(keys.next()))
-  data.store_le32(4, variant)
-  data
 }
 
 test "different blocks with the same fingerprint aren't shared" {

@@ -1,6 +1,7 @@
 // Blocks and devices for the tests.
 
 import grants { fake_folder }
+import random
 import ./dedup { Device, KeptDevice, block_size }
 import ./tests/plain { fingerprint }
 
@@ -8,6 +9,15 @@ import ./tests/plain { fingerprint }
 pub fn numbered(number: Int) -> [u8; block_size] {
   var data = [u8(0); block_size]
   data.store_le64(number % 512 * 8, u64(number))
+  data
+}
+
+// Blocks that all have the same fingerprint. The first word's low half cancels the fingerprint's
+// first key, so its high half isn't hashed.
+pub fn colliding(variant: u32) -> [u8; block_size] {
+  var data = [u8(0); block_size], keys = random.new(1)
+  data.store_le32(0, u32.wrap(keys.next()))
+  data.store_le32(4, variant)
   data
 }
 
