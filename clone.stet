@@ -11,8 +11,9 @@ Overlap is Shown {
 }
 
 // Makes `count` blocks at the destination read as those at the source do, by sharing their copies.
-// In all else it's a write of those blocks. So one whose count is full may need space, and if the
-// storage fills up, the failure says how many were cloned.
+// In all else it's a write of those blocks. So one whose count is full may need space, unless an
+// earlier clone left a copy of it with room. If the storage fills up, the failure says how many
+// were cloned.
 pub fn Device.clone(edit self, source: Int, destination: Int, count: Int) fails Error | Overlap {
   spec is_in_range = count >= 0
     and 0 <= source <= (old self).size() - count
@@ -101,7 +102,9 @@ fn Device.clone_block(edit self, from: Int, to: Int, edit leads: List<Placement>
 
   if not @store.share(from, to) {
     prove @has_full_count(from)
-    is_placed = @place(to, copy @store.contents(from), print, no_copy, indexed)
+    hint = @store.mapping.twins.find_room(own) else indexed
+    is_placed = @place(to, copy @store.contents(from), print, no_copy, hint)
+    if is_placed { @store.join_twins(own, @store.mapping.copies.get(to)) }
     prove @has_full_count(from)
     return is_placed
   }
@@ -116,9 +119,9 @@ fn Device.clone_block(edit self, from: Int, to: Int, edit leads: List<Placement>
 }
 
 // The index names one copy for a block, and a clone has it name the source's. But if that's
-// crowded, the index is asked first, and keeps any other that it knows. Otherwise a template with
-// too many jobs for one copy would be stored again each time that a job took the last place in its
-// counts.
+// crowded, the index is asked first, and keeps any other that it knows. Otherwise a write of a
+// template that has too many jobs for one copy would store it again, each time that a clone had
+// taken the last place in its counts.
 fn is_crowded(references: u8) -> Bool { references > max_references / 2 }
 
 // Whether the first `count` blocks that the source had are at the destination, and all else is as

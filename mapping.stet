@@ -4,6 +4,7 @@
 must not panic
 
 import ./sparse_list { SparseList }
+import ./twins { Twins }
 
 // The number of a stored copy. They start at 1.
 pub type CopyId = u32
@@ -23,6 +24,7 @@ pub type Mapping {
   pub readonly free: List<CopyId>,    // Those above the highest are free too.
   pub readonly capacity: Capacity,
   pub readonly mapped: Int,
+  pub readonly twins: Twins = Twins(),
 }
   claim 1 <= @references.size <= @capacity + 1 and @references[0] == 0
   claim every id in @copies.items() { id < @references.size }
@@ -134,12 +136,14 @@ pub inline fn Mapping.point(edit self, address: Int, id: CopyId) {
   if id != no_copy {
     @references[id] += 1
     @mapped += 1
+    @twins.recount(id, @references[id])
   }
 
   previous = @copies.replace(address, id)
   if previous != no_copy {
     @references[previous] -= 1
     @mapped -= 1
+    @twins.recount(previous, @references[previous])
     if @references[previous] == 0 { @free.push(previous) }
   }
 }
@@ -178,9 +182,24 @@ pub fn Mapping.make_private(edit self, address: Int) -> CopyId? {
 
   // The previous copy was shared, so it stays in use.
   previous = @copies.replace(address, id)
-  if previous == no_copy { @mapped += 1 } else { @references[previous] -= 1 }
+  if previous == no_copy {
+    @mapped += 1
+  } else {
+    @references[previous] -= 1
+    @twins.recount(previous, @references[previous])
+  }
+
   id
 }
+
+// Notes that two copies in use have the same bytes.
+pub fn Mapping.join_twins(edit self, first: CopyId, second: CopyId) {
+  require first < @references.size, second < @references.size
+
+  @twins.join(first, second, @references)
+}
+
+pub fn Mapping.leave_twins(edit self, id: CopyId) { @twins.leave(id) }
 
 pub fn Mapping.start_changes(edit self) {
   claim @capacity == old @capacity and @copies.items() == (old @copies).items()

@@ -122,6 +122,10 @@ pub inline fn Store.write(
   }
 
   id = try @mapping.make_private(address)
+  if id == current and @mapping.twins.has(id) and @storage.block(id) != data {
+    @mapping.leave_twins(id)
+  }
+
   @storage.write(id, data)
   id
 }
@@ -161,6 +165,13 @@ pub fn Store.share(edit self, from: Int, to: Int) -> Bool {
   if id != no_copy and not @mapping.can_share(id) { return false }
   @mapping.point(to, id)
   true
+}
+
+// Notes that two copies in use have the same bytes. A twin is only ever a hint.
+pub fn Store.join_twins(edit self, first: CopyId, second: CopyId) {
+  require first < @mapping.references.size, second < @mapping.references.size
+
+  @mapping.join_twins(first, second)
 }
 
 // Forgets which addresses and copies have changed, and notes those that do from now on.

@@ -109,3 +109,12 @@ test "what would break a rule isn't restored" {
   expect restored([1], [0, 0]) is none
   expect restored([0], [1, 1]) is none
 }
+
+test "a copy stays a twin when it's written with its own bytes, and not when it gets others" {
+  var store = Store(max_references + 1, 2)
+  for address in 0..=max_references { _ = store.write(address, filled(1), 1) }
+  store.join_twins(1, 2)
+  byte = each(u8(1), 2)
+  expect store.write(max_references, filled(byte), no_copy) == 2
+  expect (store.mapping.twins.find_room(1) == 2) == (byte == 1)
+}

@@ -55,6 +55,8 @@ pub type PlainDevice {
   prints: List<u64>,  // By copy.
   next: List<Int>,    // By copy, the one that was last written at the address after it.
   free: List<Int>,
+  family: Map<Int, Int> = Map(),    // By copy, for those that are known to have twins.
+  with_room: List<List<Int>> = [],  // By family. A clone tries the first.
   recent: Table,
   samples: Table,
   pages: List<Table>,  // Every page there has been. The last is still open.
@@ -106,6 +108,8 @@ pub fn PlainDevice.reopened(self) -> PlainDevice {
     free: @free.sorted().reversed(),
     cached: @cached.filter(number => number >= @open_page() - @ring_size),
     searched: [],
+    family: Map(),
+    with_room: [],
     work: Work { data_writes: 0, comparisons: 0, index_writes: 0, index_reads: 0 },
   }
 }
@@ -146,8 +150,14 @@ fn PlainDevice.clone_block(edit self, from: Int, to: Int, edit leads: List<Place
   print = fingerprint(data)
   id = @copies[from]
   known = if @references[id] >= 128 { @find(print, edit leads) else 0 } else { id }
-  if @references[id] == 255 and @copies[to] != id { return @write_hinted(to, data, print, known) }
-  @point(to, id)
+  if @references[id] == 255 and @copies[to] != id {
+    twin = if @family.get(id) is some(number) { @with_room[number].first() } else { none }
+    if not @write_hinted(to, data, print, twin else known) { return false }
+    @join([id, @copies[to]])
+    return true
+  }
+
+  if @copies[to] != id { @point(to, id) }
   @note_next(to, id)
   @note_write(Placement {
     address: to,
@@ -157,6 +167,27 @@ fn PlainDevice.clone_block(edit self, from: Int, to: Int, edit leads: List<Place
   })
 
   true
+}
+
+fn PlainDevice.join(edit self, ids: [Int]) {
+  number = ids.filter_map(id => @family.get(id)).first() else @with_room.size
+  if number == @with_room.size { @with_room.push([]) }
+  for id in ids {
+    if not @family.has(id) { @family[id] = number }
+    @note_room(id, @references[id] < 255)
+  }
+}
+
+fn PlainDevice.note_room(edit self, id: Int, has_room: Bool) {
+  number = @family.get(id) else return
+  edit ids = @with_room[number]
+  if has_room { ids.push_unique(id) }
+  if not has_room and ids.find(id) is some(at) { ids.swap_remove(at) }
+}
+
+fn PlainDevice.leave_family(edit self, id: Int) {
+  @note_room(id, false)
+  _ = @family.swap_remove(id)
 }
 
 fn PlainDevice.write_block(edit self, address: Int, data: [u8]) -> Bool {
@@ -217,6 +248,7 @@ fn PlainDevice.place(edit self, address: Int, data: [u8], hint: Int) -> Int? {
   if @references[own] > 1 and @holds(own, data) { return own }
   id = if @references[own] == 1 { own } else { try @free.pop() }
   @point(address, id)
+  if @stored[id] != data { @leave_family(id) }
   @stored[id] = copy data
   @work.data_writes += 1
   id
@@ -233,10 +265,14 @@ fn PlainDevice.holds(edit self, id: Int, data: [u8]) -> Bool {
 
 fn PlainDevice.point(edit self, address: Int, id: Int) {
   if id != 0 { @references[id] += 1 }
+  @note_room(id, @references[id] < 255)
   previous = replace(edit @copies[address], id)
   if previous == 0 { return }
   @references[previous] -= 1
-  if @references[previous] == 0 { @free.push(previous) }
+  @note_room(previous, true)
+  if @references[previous] > 0 { return }
+  @free.push(previous)
+  @leave_family(previous)
 }
 
 pub fn PlainDevice.open_page(self) -> Int { @pages.size - 1 }
