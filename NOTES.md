@@ -5,6 +5,8 @@
   took a flush that stopped before its name was synced, a power cut in the next, and a file system
   that reorders changes to one folder. They can look just like a restored backup, so they're refused
   by rule 20. Taking out the log with the lower number gives the later flush.
+- Should a template's copies be merged when its clones are discarded? They aren't, so rule 21's n is
+  the most clones that it has had at once.
 
 ## Rules that must always hold
 1. I read back what I last wrote at an address, however jobs' writes are mixed, and zeros if I wrote
@@ -45,6 +47,9 @@
     files are hard links to each other.
 20. Open never picks between flushes that no crash could have left together. It refuses the folder
     as damaged, and changes nothing. README.md says what a crash could have left.
+21. If a template's blocks all differ, and only it and its clones have them, then n clones store at
+    most 1 + n / 250 copies of each block, and need no more room. That's so whatever the index's
+    size, whatever is written between them, and across reopenings. Clones of clones count too.
 
 ## Other rules that a user would notice
 - Only create, flush and open touch the disk, so the other calls never fail because of it.

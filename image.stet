@@ -5,7 +5,7 @@ part of dedup
 
 data Sizes { logical_blocks: Size, physical_blocks: Capacity, index_bytes: IndexSize }
 
-// Reference counts, free copies and marks aren't saved, since they follow from the rest.
+// Reference counts, free copies, twins and marks aren't saved, since they follow from the rest.
 type Piece =
   | sizes(Sizes)  // This comes first, and only once.
   | block(CopyId, [u8])
@@ -94,6 +94,7 @@ type Image {
   index: Index,
   marks: Marks,
   successors: Successors,
+  prints: List<Fingerprint> = [],  // By copy.
 }
   claim @marks.capacity() == @successors.capacity() == @storage.size - 1 and @storage.size > 0
   claim @index.misses.address_limit <= @copies.size
@@ -113,7 +114,9 @@ fn Image.add(edit self, piece: Piece) -> Bool {
   match piece {
     :block(id, data) if id < @storage.size and data.size == block_size => {
       @storage.write(id, data)
-      @marks.note(fingerprint.of(data), id)
+      @prints.grow_to(Int(id) + 1, 0)
+      @prints[id] = fingerprint.of(data)
+      @marks.note(@prints[id], id)
     }
     :address(address, id) if address < @copies.size => _ = @copies.replace(address, id)
     :successor(id, next) if id < @storage.size => {
@@ -134,6 +137,7 @@ fn Image.finish(take self) -> Device? {
   }
 
   @index.reset_work()
-  store = try Store.restore(take @copies, take @storage)
+  var store = try Store.restore(take @copies, take @storage)
+  store.find_twins(@prints)
   Device { store, index: take @index, marks: take @marks, successors: take @successors }
 }

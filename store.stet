@@ -6,6 +6,7 @@
 must only panic explicitly
 
 import ./block { block_size, is_zero, zeros }
+import ./fingerprint { Fingerprint }
 import ./mapping { Capacity, CopyId, Mapping, no_copy }
 import ./sparse_list { SparseList }
 import ./storage { Storage }
@@ -172,6 +173,28 @@ pub fn Store.join_twins(edit self, first: CopyId, second: CopyId) {
   require first < @mapping.references.size, second < @mapping.references.size
 
   @mapping.join_twins(first, second)
+}
+
+// Joins all the copies in use that have the same bytes, given each copy's fingerprint.
+pub fn Store.find_twins(edit self, prints: [Fingerprint]) {
+  var ids = List<CopyId>()
+  for id in 0..prints.size {
+    if @mapping.is_in_use(id) { ids.push(u32(id)) }
+  }
+
+  // This leaves equal blocks next to each other, and only reads those whose fingerprints are equal.
+  ids.sort_with((a, b) => {
+    if prints[a] != prints[b] {
+      prints[a] < prints[b]
+    } else {
+      @storage.block(a) < @storage.block(b)
+    }
+  })
+
+  for i in 1..ids.size {
+    (a, b) = (ids[i - 1], ids[i])
+    if prints[a] == prints[b] and @storage.block(a) == @storage.block(b) { @join_twins(a, b) }
+  }
 }
 
 // Forgets which addresses and copies have changed, and notes those that do from now on.

@@ -101,9 +101,10 @@ pub fn PlainDevice.usage(self) -> Usage {
 }
 
 // The device as it's opened after a flush. Only its work starts again, and what's of no use in
-// finding a run: the order of its free copies, and cached pages that the ring no longer has.
+// finding a run: the order of its free copies, and cached pages that the ring no longer has. All
+// its copies with the same bytes are twins.
 pub fn PlainDevice.reopened(self) -> PlainDevice {
-  PlainDevice {
+  var opened = PlainDevice {
     ..self,
     free: @free.sorted().reversed(),
     cached: @cached.filter(number => number >= @open_page() - @ring_size),
@@ -112,6 +113,17 @@ pub fn PlainDevice.reopened(self) -> PlainDevice {
     with_room: [],
     work: Work { data_writes: 0, comparisons: 0, index_writes: 0, index_reads: 0 },
   }
+
+  var equal = Map<List<u8>, List<Int>>()
+  for id, count in @references {
+    if count > 0 { equal.get_or_insert(@stored[id], []).push(id) }
+  }
+
+  for _, ids in equal {
+    if ids.size > 1 { opened.join(ids) }
+  }
+
+  opened
 }
 
 pub fn PlainDevice.read(self, address: Int, count: Int) -> List<u8> {
