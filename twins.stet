@@ -7,19 +7,23 @@ import ./mapping { CopyId, max_references }
 
 type Family = u64
 
+const no_family: Family = 0
+
 pub type Twins {
-  families: Map<CopyId, Family> = Map(),
+  families: List<Family> = [],                  // By copy, up to the highest that has been in one.
   with_room: Map<Family, Set<CopyId>> = Map(),  // A family whose counts are all full is left out.
-  next_family: Family = 0,
+  latest: Family = no_family,
 }
 
 pub fn Twins.new() -> Twins { Twins {} }
 
-pub fn Twins.has(self, id: CopyId) -> Bool { @families.has(id) }
+fn Twins.family_of(self, id: CopyId) -> Family { @families.get(id) else no_family }
+
+pub fn Twins.has(self, id: CopyId) -> Bool { @family_of(id) != no_family }
 
 // A copy in this one's family whose count isn't full.
 pub fn Twins.find_room(self, id: CopyId) -> CopyId? {
-  open = try @with_room.get(try @families.get(id))
+  open = try @with_room.get(@family_of(id))
   if open.is_empty() { none } else { open.key_at(0) }
 }
 
@@ -28,10 +32,15 @@ pub fn Twins.find_room(self, id: CopyId) -> CopyId? {
 pub fn Twins.join(edit self, first: CopyId, second: CopyId, references: [u8]) {
   require first < references.size, second < references.size
 
-  family = @families.get(first) else @families.get(second) else @next_family
-  if family == @next_family { @next_family +%= 1 }
+  var family = @family_of(if @has(first) { first } else { second })
+  if family == no_family {
+    @latest +%= 1  // It would take centuries to wrap.
+    family = @latest
+  }
+
   for id in [first, second] {
     if @has(id) { continue }
+    @families.grow_to(Int(id) + 1, no_family)
     @families[id] = family
     @set_room(id, references[id] < max_references)
   }
@@ -39,19 +48,20 @@ pub fn Twins.join(edit self, first: CopyId, second: CopyId, references: [u8]) {
 
 // This is for a copy that's freed, or that gets other bytes.
 pub fn Twins.leave(edit self, id: CopyId) {
+  if not @has(id) { return }
   @set_room(id, false)
-  _ = @families.swap_remove(id)
+  @families[id] = no_family
 }
 
 // Notes a copy's count, each time that it has gone up or down by one.
 pub inline fn Twins.recount(edit self, id: CopyId, count: u8) {
-  if @families.is_empty() { return }
+  if not @has(id) { return }
   if count == 0 { @leave(id) }
   if count >= max_references - 1 { @set_room(id, count < max_references) }
 }
 
 fn Twins.set_room(edit self, id: CopyId, has_room: Bool) {
-  family = copy @families.get(id) else return
+  family = @family_of(id)
   if has_room {
     @with_room.get_or_insert_by(family, () => Set<CopyId>()).add(id)
   } else if edit @with_room.get(family) is some(open) {

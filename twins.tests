@@ -22,5 +22,5 @@ test "families are kept apart, and nothing is left of one whose copies have gone
   twins.join(3, 4, references)
   expect twins.find_room(1) == 2 and twins.find_room(3) == 4
   for id in 1..=4 { twins.leave(u32(id)) }
-  expect twins.families.is_empty() and twins.with_room.is_empty()
+  expect twins.families.all(family => family == no_family) and twins.with_room.is_empty()
 }
