@@ -19,6 +19,7 @@ pub fn Device.clone(edit self, source: Int, destination: Int, count: Int) fails 
     and 0 <= source <= (old self).size() - count
     and 0 <= destination <= (old self).size() - count
   spec overlaps = max(source, destination) < min(source, destination) + count
+  spec has_room = (old self).has_room_for(source, destination, count)
 
   claim never panics except [counter.add_one]
   claim terminates
@@ -38,9 +39,7 @@ pub fn Device.clone(edit self, source: Int, destination: Int, count: Int) fails 
       and @has_no_room(destination + cloned, @contents(source + cloned))
   }
 
-  claim if is_in_range and not overlaps and (old self).has_room_for(source, destination, count) {
-    succeeds and @has_stored_nothing(old self)
-  }
+  claim if is_in_range and not overlaps and has_room { succeeds and @has_stored_nothing(old self) }
 
   claim @has_worked_for(old self, max(0, count))
 
@@ -51,11 +50,20 @@ pub fn Device.clone(edit self, source: Int, destination: Int, count: Int) fails 
   var done: Size = 0, leads = List<Placement>()
   while done < count {
     invariant @is_cloned(old self, source, destination, min(done, count))
-    invariant @has_worked_for(old self, min(done, count))
-    invariant if done == 0 { identical(self, old self) }
+    invariant @can_afford(old self, min(done, count), leads.size)
+    invariant if done == 0 { identical(self, old self) and leads.is_empty() }
+    invariant if has_room {
+      @has_only_shared(old self, source, destination, min(done, count))
+    }
 
     from = source + done
     to = destination + done
+    spec before = self
+    spec was_done = done
+    prove if has_room { @copy_at(from) == no_copy or @can_share_with(from, to) } by {
+      added_addresses_only_rise(old self, @copy_at(from), source, destination, done + 1, count)
+    }
+
     if @store.mapping.copies.get(from) != no_copy {
       // Most of the time goes on fetching each block, to fingerprint it for the index.
       if done + 1 < count { @store.prefetch(from + 1) }
@@ -68,11 +76,18 @@ pub fn Device.clone(edit self, source: Int, destination: Int, count: Int) fails 
       copies = @store.mapping.copies
       done += max(1, min(copies.skip_zeros(from) - from, copies.skip_zeros(to) - to))
     }
+
+    prove if has_room {
+      @has_only_shared(old self, source, destination, min(done, count))
+    } by {
+      sharing_goes_on(old self, before, self, source, destination, was_done, min(done, count))
+    }
   }
 
   // A lead moves an address to another copy, which may be the source's. So none is followed while
   // the clone could still need that room, and those for other addresses would take the next
   // clone's.
+  if leads.is_empty() { return }
   @follow(leads.filter(lead => destination <= lead.address < destination + count))
 }
 
@@ -84,13 +99,12 @@ fn Device.clone_block(edit self, from: Int, to: Int, edit leads: List<Placement>
   claim @store.differs_only_at(old @store, to)
   claim @contents(to) == (old self).contents(if result { from } else { to })
   claim result or (@has_full_count(from) and @has_no_room(to, @contents(from)))
-  claim @has_worked_for(old self, 1)
+  claim @can_afford(old self, 1, leads.size - (old leads).size)
 
   // Unless its count is full, the source's copy is shared, whatever the index knows.
-  claim @has_full_count(from)
-    or (@store.mapping.copies.get(to) == @store.mapping.copies.get(from)
-      and @work().data_writes <= (old self).work().data_writes
-      and @usage().physical_used <= (old self).usage().physical_used)
+  claim if (old self).can_share_with(from, to) {
+    result and @copy_at(to) == @copy_at(from) and @has_only_pointed(old self, to, @copy_at(from))
+  }
 
   print = fingerprint.of(@store.contents(from))
   own = @store.mapping.copies.get(from)
@@ -162,6 +176,50 @@ pub spec fn Device.added_addresses(
   last = count - 1
   @added_addresses(id, source, destination, last)
     + Int(@copy_at(source + last) == id and @copy_at(destination + last) != id)
+}
+
+// Whether one address's copy has room for another address, or has it already.
+spec fn Device.can_share_with(self, from: Int, to: Int) -> Bool {
+  not @has_full_count(from) or @copy_at(to) == @copy_at(from)
+}
+
+// Whether nothing has been stored, no other address has moved, and only that copy's count has
+// risen.
+spec fn Device.has_only_pointed(self, before: Device, address: Int, id: CopyId) -> Bool {
+  @has_stored_nothing(before) and @store.mapping.has_only_pointed(before.store.mapping, address, id)
+}
+
+// Whether nothing has been stored, and the map has changed by no more than cloning that many
+// blocks.
+spec fn Device.has_only_shared(
+  self,
+  before: Device,
+  source: Int,
+  destination: Int,
+  count: Int,
+) -> Bool {
+  now = @store.mapping.references
+  was = before.store.mapping.references
+  @has_stored_nothing(before)
+    and @size() == before.size()
+    and now.size == was.size
+    and (every at in 0..@size() {
+      destination <= at < destination + count or @copy_at(at) == before.copy_at(at)
+    })
+    and every id in 1..now.size {
+      now[id] <= was[id] + before.added_addresses(id, source, destination, count)
+    }
+}
+
+// Whether the work since leaves enough, of what that many blocks may cost, to follow the leads.
+spec fn Device.can_afford(self, before: Device, blocks: Int, leads: Int) -> Bool {
+  now = @work()
+  was = before.work()
+  now.data_writes - was.data_writes <= blocks
+    and now.comparisons - was.comparisons + leads <= 1026 * blocks
+    and now.index_reads - was.index_reads <= 34 * blocks
+    and @index.history.progress() - before.index.history.progress() + leads <= 1025 * blocks
+    and @index.history.restored == before.index.history.restored
 }
 
 pub spec fn Device.copy_at(self, address: Int) -> CopyId {

@@ -109,7 +109,7 @@ pub fn read(file: io.File, end: End, accept: fn([u8]) -> Bool) -> Bool fails io.
   parts = stretches(file, end) else return false
   var buffer = List<u8>(), checksum = empty.checksum
   for stretch in parts {
-    var at = stretch.start
+    var at: Int = stretch.start
     while at < stretch.stop {
       decreases stretch.stop - at
 

@@ -132,6 +132,7 @@ pub inline fn Mapping.point(edit self, address: Int, id: CopyId) {
   require id == no_copy or @can_share(id)
   claim @capacity == (old self).capacity and @used() <= (old self).used()
   claim is_changed_at((old @copies).items(), @copies.items(), address, id)
+  claim @has_only_pointed(old self, address, id)
 
   if id != no_copy {
     @references[id] += 1
@@ -216,6 +217,18 @@ pub spec fn Mapping.keeps_full_copies(self, before: Mapping, address: Int) -> Bo
       if id != before.copies.get(address) and before.references[id] == max_references {
         @copies.get(other) == id and @references[id] == max_references
       }
+    }
+}
+
+// Whether no other address has moved, and no count has risen but that copy's, for this address.
+pub spec fn Mapping.has_only_pointed(self, before: Mapping, address: Int, id: CopyId) -> Bool {
+  0 <= address < before.copies.size
+    and @copies.size == before.copies.size
+    and @references.size == before.references.size
+    and (every at in 0..@copies.size { at == address or @copies.get(at) == before.copies.get(at) })
+    and every each in 1..@references.size {
+      @references[each]
+        <= before.references[each] + Int(each == id and before.copies.get(address) != id)
     }
 }
 

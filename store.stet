@@ -74,6 +74,7 @@ pub fn Store.clear(edit self, address: Int) {
   require 0 <= address < @size()
   claim @differs_only_at(old self, address) and @contents(address) == zeros
   claim @mapping.copies.get(address) == no_copy and @mapping.used() <= (old self).mapping.used()
+  claim @mapping.has_only_pointed(old @mapping, address, no_copy)
 
   @mapping.point(address, no_copy)
 }
@@ -155,6 +156,7 @@ pub fn Store.share(edit self, from: Int, to: Int) -> Bool {
   claim if result {
     @contents(to) == (old self).contents(from)
       and @mapping.copies.get(to) == @mapping.copies.get(from)
+      and @mapping.has_only_pointed(old @mapping, to, @mapping.copies.get(from))
   } else {
     identical(self, old self)
       and @mapping.copies.get(to) != @mapping.copies.get(from)

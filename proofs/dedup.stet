@@ -28,3 +28,47 @@ proof fn new_blocks_only_rise(device: Device, address: Int, data: [u8], fewer: I
 
   if fewer < more { new_blocks_only_rise(device, address, data, fewer, more - 1) }
 }
+
+proof fn added_addresses_only_rise(
+  device: Device,
+  id: Int,
+  source: Int,
+  destination: Int,
+  fewer: Int,
+  more: Int,
+) {
+  require 0 <= fewer <= more
+  claim device.added_addresses(id, source, destination, fewer)
+    <= device.added_addresses(id, source, destination, more)
+
+  if fewer < more {
+    added_addresses_only_rise(device, id, source, destination, fewer, more - 1)
+  }
+}
+
+// A step of a clone that only gives the next address the source's copy, or does nothing.
+proof fn sharing_goes_on(
+  start: Device,
+  before: Device,
+  now: Device,
+  source: Int,
+  destination: Int,
+  done: Int,
+  next: Int,
+) {
+  require 0 <= done < next, before.has_only_shared(start, source, destination, done)
+  require now.has_only_pointed(before, destination + done, start.copy_at(source + done))
+  claim now.has_only_shared(start, source, destination, next)
+
+  to = destination + done
+  prove before.copy_at(to) == start.copy_at(to)
+  prove every id in 1..now.store.mapping.references.size {
+    now.store.mapping.references[id]
+      <= start.store.mapping.references[id] + start.added_addresses(id, source, destination, next)
+  } by {
+    prove start.added_addresses(id, source, destination, done + 1)
+      == start.added_addresses(id, source, destination, done)
+        + Int(start.copy_at(source + done) == id and start.copy_at(to) != id)
+    added_addresses_only_rise(start, id, source, destination, done + 1, next)
+  }
+}
