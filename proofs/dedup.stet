@@ -66,9 +66,6 @@ proof fn sharing_goes_on(
     now.store.mapping.references[id]
       <= start.store.mapping.references[id] + start.added_addresses(id, source, destination, next)
   } by {
-    prove start.added_addresses(id, source, destination, done + 1)
-      == start.added_addresses(id, source, destination, done)
-        + Int(start.copy_at(source + done) == id and start.copy_at(to) != id)
     added_addresses_only_rise(start, id, source, destination, done + 1, next)
   }
 }
