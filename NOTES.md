@@ -15,8 +15,8 @@
 3. Two addresses share a copy only if all their bytes were compared and are equal, whatever their
    fingerprints say, or if a clone gave one the very copy that the other has.
 4. A reference count never overflows. When it's full, my block gets a fresh copy.
-5. Blocks of zeros take no data space, and a copy that nobody refers to is free again. The use that's
-   reported is the real use.
+5. Blocks of zeros take no data space, and a copy that nobody refers to is free again. The use
+   that's reported is the real use.
 6. The index takes no more memory than I gave it, and a write's work doesn't grow with what the
    device holds.
 7. When I write an old run again, its samples lead to the whole run, and not just to themselves.
@@ -64,11 +64,14 @@
 - Once over 127 addresses share a copy, cloning it asks the index too, as a write does. So it can
   read pages, and the index goes on naming any other copy that it knows, and not the source's. Once
   it has succeeded, the clone can move its own addresses to such a copy. It moves no others.
+- A clone of a full copy finds the copies that earlier clones gave that block, and any with the same
+  bytes that were there when the device was opened. A write only has the index to find them by.
+- What a crash leaves past the end of the log stays there, until a flush starts a new log.
 - A freed copy is forgotten: writing its bytes again stores them again.
 - Memory for the storage is taken as it's first written, up to 2 MiB at a time, and is kept when
   copies are freed. The map's memory is freed when a whole stretch of addresses holds zeros.
-- The storage has at most 2^32 - 1 blocks. A size out of range, or one that the machine has no memory
-  for, stops the program when the device is made or opened.
+- The storage has at most 2^32 - 1 blocks. A size out of range, or one that the machine has no
+  memory for, stops the program when the device is made or opened.
 - An index that's just under the default size reaches about a tenth further back than the default,
   which spends that memory on serving 64 jobs.
 - The history has at most 2^32 pages, so an index of over 640 GiB reaches no further back.

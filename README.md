@@ -28,7 +28,7 @@ That prints `42: 2 logical, 1 physical`. demo/main.stet is a longer example, whi
 
 | Call | What it does |
 |-|-|
-| `Device(logical_blocks, physical_blocks, index_bytes)` | Makes a device of zeros. The index takes 4 MiB unless you say, and at least 128 KiB. |
+| `Device(logical_blocks, physical_blocks, index_bytes)` | Makes a device of zeros. The index takes 4 MiB unless you say, and at least 128 KiB. A larger one slows a kept device's flushes. |
 | `write(address, data)` | Writes any number of whole blocks, in order. |
 | `read(address, edit buffer)` | Fills the buffer with whole blocks. |
 | `discard(address, count)` | Makes blocks zero, and frees the copies that nobody else has. |
@@ -44,7 +44,9 @@ holds,** since the run's first blocks are stored before they're recognized and s
 
 The storage is in memory, so it has to fit there, even for a device that's kept in a folder. The map
 adds 4 KiB for each stretch of 1,024 addresses that holds data, 8 bytes for each one that doesn't,
-and 7 to 11 bytes for each physical block that has been used. A device has one owner, and no locks.
+and 7 to 11 bytes for each physical block that has been used. Once it knows of a block that has
+several copies, as below, that's up to 8 bytes more, and about 200 bytes for each such block. A
+device has one owner, and no locks.
 
 ## Cloning a range
 `clone` makes the destination read as the source does, zeros included, and replaces what it held.
@@ -73,14 +75,20 @@ That prints `8 logical, 4 physical`, and then `the source and the destination ov
 |-|-|
 | `Error.out_of_range` | Either range isn't all on the device. Nothing is changed. |
 | `Overlap`, a type of its own | They're on the device, and have an address in common. Nothing is changed. |
-| `Error.no_space(n)` | A block's count was full, and there was no room for a fresh copy. The n blocks before it were cloned. |
+| `Error.no_space(n)` | A block's count was full, no other copy with room was found, and there was no space for a fresh one. The n blocks before it were cloned. |
 
 The ranges may be next to each other, and a count of 0 does nothing. In all else a clone counts as
 a write of those blocks at the destination, here and in the sections below:
-- **A block whose count is full is written,** so it shares another copy if the index finds one, and
-  otherwise takes space. If a template has 254 clones, the next stores it a second time. Later ones
-  share that if the index finds it, and each one for which it doesn't stores the template again. A
-  block that's common on the device can be full sooner.
+- If each of the source's copies has room, when the call begins, for the addresses that the clone
+  adds, then it succeeds and stores nothing, whatever else the device holds.
+- **A clone that takes one block past 255 addresses needs a fresh copy, even if it's the first
+  clone.** That happens if a template has one block 128 times, or if a block is common on the
+  device. It needs none if an earlier clone left a copy with room, or if the index finds one.
+- So if a template has 254 clones, the next stores it a second time, and later ones share that. If
+  its blocks all differ, and only it and its clones have them, **n clones store at most 1 + n / 250
+  copies of each block,** rounded down, and need no more room. That's so whatever the index's size,
+  whatever is written between them, and across reopenings. Discarding clones doesn't merge copies,
+  so n is the most that there have been at once.
 - The index notes the blocks. It then finds them if they're written again, and they use up as much
   of its reach as a write of them would.
 
@@ -129,18 +137,43 @@ one that was begun. An interrupted create leaves an empty device or none. If a f
 device goes on unchanged, and the next that succeeds saves everything. A flush needs no free
 physical blocks.
 
+**A flush doesn't notice bytes that were altered in the folder while the device was open.** It
+succeeds, and the next open fails as `:damaged`.
+
 The first three calls fail with a `FolderError`:
 
 | Failure | When |
 |-|-|
 | `:no_device` | Open finds no device there. |
 | `:already_a_device` | Create finds one, even a damaged one. |
-| `:in_use` | A device has the folder, in this process or another. |
-| `:damaged` | The last flush isn't all there, as a file was altered, cut short or removed. Open changes nothing, and never falls back to an earlier flush. |
+| `:in_use` | A device has the folder, or a hard-linked copy of it, in this process or another. |
+| `:damaged` | The last flush isn't all there, as a file was altered, cut short or removed. Or the folder has flushes that no crash could have left together. Open changes nothing, and never falls back to an earlier flush. |
 | `:disk(error)` | The disk failed, with that `io.Error`. |
 
 Damage is found by a CRC-64 of all that's saved. That's for accidents, and won't stop someone who
 can write in the folder and works the checksums out again.
+
+### Backing up and restoring
+To back up a device, flush it, and copy its folder before the next flush begins.
+`cp -a device backup` will do, and so will `cp -al`. Either folder can then be opened and flushed,
+and each keeps its own last flush. But hard links are one file on the disk, so damage to it harms
+both folders, each one's flushes can make it longer, and one may be refused as in use while the
+other is open.
+
+To restore, drop the device, and copy the backup into an empty folder. Or **remove the device's
+files first,** which loses what it held:
+
+    rm device/dedup-* && cp -a backup/dedup-* device/
+
+Don't copy over them. That can overwrite a hard-linked backup, and it leaves two logs, whose names
+start with `dedup-log-`. Open refuses those as `:damaged`, and so does a flush. Nothing is deleted,
+so you can take out the one that you don't want.
+
+**There's one limit: if a crash could have left just those files, open gives the later flush,** and
+the next flush removes the earlier. A crash can leave a flush beside the very next one, if that
+started a new log. So a backup that's one such flush behind isn't restored by copying it over the
+device. A log from before this was checked doesn't name the flush that it replaced. It's taken to
+follow any with the number before its own, if it has one flush and the devices' sizes are the same.
 
 ### What it costs
 The index is saved too, so all that the next section says holds across reopenings.
@@ -149,7 +182,7 @@ A flush adds what has changed to a log, with what's in the index's memory. When 
 over twice the size of the whole device, that flush writes the whole device to a new log instead.
 So one flush in a while takes as long as the first, but over a device's life they write at most
 three times the blocks written, cloned or discarded and the index's size for each flush. Flushes
-that fail don't count toward that.
+that fail don't count toward that, and nor does writing the whole of a hard-linked folder.
 
 The whole device takes at most this many bytes, by its `usage()`:
 
@@ -167,10 +200,16 @@ bench/kept.stet measured these, on a virtual disk with the default index:
 | Flush 1 GiB of new blocks | 1.2 s to 1.9 s |
 | Flush one more block | 6 ms to 10 ms |
 | Open that device, with its log in the system's cache | 0.7 s to 0.8 s |
+| Flush one more block, with a 256 MiB index and 4 GiB written | 0.2 s to 0.4 s |
 
-Open reads the whole log, so it can take twice as long when that's at its longest. On a noisy
-machine, writes took up to a tenth longer than on a `Device` in most runs, and discards up to a
-fifth. Reads are the same code. Noting the changes takes about 16 bytes more for each 1,024
+**A larger index makes every flush slower,** since each one saves what's in the index's memory.
+
+**Opening a device can take as much memory as it once used,** however little it holds now. One that
+held 4 GiB can take 4 GiB for one block. Open also reads the whole log, so it can take twice as long
+when that's at its longest.
+
+On a noisy machine, writes took up to a tenth longer than on a `Device` in most runs, and discards
+up to a fifth. Reads are the same code. Noting the changes takes about 16 bytes more for each 1,024
 addresses, and half a byte for each physical block.
 
 ## How duplicates are found
@@ -178,13 +217,14 @@ The index keeps recent fingerprints in a table, and all of them, in the order th
 a ring of pages on storage of its own. One fingerprint in 32 also stays in memory as a sample that
 names its page. When a sample comes by again, that page and those after it are read as the run goes
 on. The blocks that came before the sample are then shared too, if they're among the last 1,024 that
-anyone wrote. Each copy has 16 bits of its fingerprint, so an entry that's out of date is passed over.
-Each copy also remembers which came after it, at the next address, and that one is tried if the
-index finds none. So a run is followed even if it was first written among many other jobs' blocks.
+anyone wrote. Each copy has 16 bits of its fingerprint, so an entry that's out of date is passed
+over. Each copy also remembers which came after it, at the next address, and that one is tried if
+the index finds none. So a run is followed even if it was first written among many other jobs'
+blocks.
 
 An index of 1 MiB reaches back over about 5.5 GiB of writes, or 4.5 GiB for 16 writers at once. The
 default one reaches about 25 GiB, or 24 GiB for 64 writers, and a larger one reaches further. Each
-MiB sets aside up to 26 MiB of storage.
+MiB sets aside up to 26 MiB of storage, and makes a kept device's flushes slower, as measured above.
 
 This many jobs can write old runs again at once, with at most 1% of the blocks stored again. That's
 for runs of 4,096 blocks or more, at consecutive addresses, in calls of 1 to 32 blocks.
@@ -207,8 +247,10 @@ Finding duplicates is a best effort. These may be stored again:
   changed block, one that other runs have too, or a jump in address. It matters when the run was
   last written among many jobs' blocks: 64 jobs then miss 1.5% to 1.8% if one block in 100 is a
   break, and 10% if each call goes somewhere else.
-- A block whose copy's count was once full. That copy needn't be shared again when its count falls,
-  and isn't merged with the fresh one.
+- A block whose copy's count was once full. A write needn't share that copy again when its count
+  falls, and it isn't merged with the fresh one.
+- The blocks before a run's first sample, if its page is first read by a clone of a copy that over
+  127 addresses share.
 - Far more of the runs that have breaks, if there are more jobs than the index serves.
 
 Writing one block costs at most one data write. It usually takes one comparison or none. A page of
@@ -218,10 +260,10 @@ that one block can set off is 34 page reads, 65 page writes and 1,026 comparison
 device holds.
 
 ## Speed
-Most of the time goes on fetching stored blocks from memory, so calls of several blocks are quickest.
-A write guesses that the same copies will come next as last time, and compares up to eight blocks
-with them at once, as it hashes them. A wrong guess wastes one comparison, on top of those above,
-and `work()` leaves it out.
+Most of the time goes on fetching stored blocks from memory, so calls of several blocks are
+quickest. A write guesses that the same copies will come next as last time, and compares up to eight
+blocks with them at once, as it hashes them. A wrong guess wastes one comparison, on top of those
+above, and `work()` leaves it out.
 
 bench/day.stet is a build server's day, which writes 32 GiB in calls of 1 to 32 blocks and reads a
 quarter of it back. The device takes 4.1 s for that on one core, which is 0.42 µs to write a block
@@ -266,9 +308,12 @@ Space:
   only if the storage is full and the address has no copy to itself.
 - A clone only fails with `:no_space` at a block whose count is full, and where a write of that
   block could.
-- A clone shares each of the source's copies, with no data write and no more physical use, unless
-  that copy's count is then full. This is proved of the step that clones one block. That `clone`
-  takes that step for every block with data is only tested.
+- If each of the source's copies has room, when the call begins, for the addresses that a clone
+  adds, then it succeeds, with no data write and no more physical use, unless its ranges are
+  refused.
+- Otherwise, a block is still shared in that way if its copy has room when the clone comes to it.
+  This is proved of the step that clones one block. That `clone` takes that step for every block
+  with data is only tested.
 - Each reference count is exact and never overflows, and a copy is free exactly when no address
   refers to it. No copy in use is all zeros.
 - The logical use that's reported is the number of addresses that hold anything but zeros. The
@@ -297,6 +342,7 @@ For a `KeptDevice`:
   what a crash leaves there, or that `create`, `open` or `flush` ever succeeds. See below.
 - A kept device's `read`, `write`, `clone` and `discard` just call those of the `Device` inside.
   That they do is only tested.
+- They assume that the library code that Stet hasn't proved works as its authors say.
 - They assume that there's memory. If there's none for a new copy, a stretch of the map or a page of
   the history, the program stops.
 - The limits on work are about what `work()` counts. They don't cover time, the comparisons with
@@ -319,6 +365,8 @@ blocks are samples depends on their bytes, so a single run can lose more.
 tests/clone.tests has what's only tested of a clone: that the index notes it, and that a template
 with too many clones for one copy shares a second. bench/clone.stet, which a script runs, clones a
 template that the index has forgotten, clones 1 GiB, and holds empty stretches to their time.
+**The limit on a template's copies is only tested.** tests/many_clones.tests draws the lives of
+templates with hundreds of clones, and test/templates.stet has some at full size.
 
 It's also only tested that `work()` counts all that it should, that the scan gives the same
 fingerprints as hashing one block does, and that the map frees its empty stretches.
@@ -329,6 +377,9 @@ a flush, on a simulated disk. test/processes.sh kills real processes, and test/d
 every byte of a folder. tests/kept_as_plain.tests holds a reopened device to the plain version's
 bytes, use and work. bench/kept_costs.stet and bench/reach.stet, which scripts run, have old runs
 and costs at full size.
+
+Backups are only tested too. tests/linked_folders.tests draws what's done in hard-linked folders,
+tests/mixed_folders.tests opens every pair of drawn flushes, and test/backups.sh uses `cp`.
 
 The tests include blocks with the same fingerprint, random steps against a plain list, the costliest
 writes in tests/work.tests, and 8 GiB of builds in test/large.stet. tests/plain.tests is a plain

@@ -37,6 +37,14 @@ fn time_flush_and_open(path: Path) {
   Console.print("open: {elapsed(() => let_go(KeptDevice.open(grants.writable(path)))).ms()} ms")
 }
 
+fn time_large_index(path: Path) {
+  var kept = KeptDevice.create(grants.writable(path), 8 * count, 8 * count, 256 << 20)
+  write_at(edit kept, List.filled_by(4 * count, i => i), 0)
+  kept.flush()
+  write_at(edit kept, [4 * count], 4 * count)
+  Console.print("flush one block, with a 256 MiB index: {elapsed(() => kept.flush()).ms()} ms")
+}
+
 const titles = [
   "new blocks",
   "an old run",
@@ -89,5 +97,6 @@ fn best(rounds_times: [List<Duration>], i: Int) -> Text {
 
 fn main() {
   io.with_temp_folder(time_flush_and_open)
+  io.with_temp_folder(time_large_index)
   io.with_temp_folder(compare_calls)
 }
