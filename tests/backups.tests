@@ -5,7 +5,7 @@ import file_details
 import grants
 import io
 import system { FakeDisk }
-import ../helpers { blocks, holds }
+import ../helpers { blocks, holds, used }
 
 with Fs, Disk, FileInfo, FileControl = FakeDisk.new()
 
@@ -37,6 +37,10 @@ fn copy_files(from: Str, to: Str) {
   for name in io.list_names("./{from}") { io.save("./{to}/{name}", io.read("./{from}/{name}")) }
 }
 
+fn remove_files(folder: Str) {
+  for name in io.list_names("./{folder}") { io.remove("./{folder}/{name}") }
+}
+
 fn expect_refusal(folder: Str) {
   before = copy Fs.files
   expect open(folder) fails :damaged
@@ -52,6 +56,32 @@ test "a folder and its hard-linked copy each keep their own last flush" {
   if is_copy_first { write_and_flush("a", 1, [3]) }
   expect holds(open("a").device, 0, [1, 3, 0])
   expect holds(open("s").device, 0, [1, 2, if is_written { 4 } else { 0 }])
+}
+
+test "a plain copy of a linked folder needs neither of the folders that shared its log" {
+  make_original()
+  link_folder("a", "s")
+  write_and_flush("a", 1, [3])
+  write_and_flush("s", 2, [4])
+  copy_files("s", "t")
+  for folder in ["a", "s"] { remove_files(folder) }
+  expect holds(open("t").device, 0, [1, 2, 4])
+
+  write_and_flush("t", 0, [5])
+  kept = open("t")
+  expect holds(kept.device, 0, [5, 2, 4]) and used(kept.device) == (3, 3)
+}
+
+test "a folder that's restored from its linked copy goes on from there, and the copy stays" {
+  make_original()
+  link_folder("a", "s")
+  write_and_flush("a", 1, [3])
+  remove_files("a")
+  copy_files("s", "a")
+  expect holds(open("a").device, 0, [1, 2, 0])
+
+  write_and_flush("a", 2, [4])
+  expect holds(open("a").device, 0, [1, 2, 4]) and holds(open("s").device, 0, [1, 2, 0])
 }
 
 test "a linked copy of a create that was interrupted still has no device, once it's made again" {

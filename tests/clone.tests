@@ -207,3 +207,35 @@ test "later clones share a template's second copy, when the index has forgotten 
   device.clone(0, 2048, 8)
   expect holds(device, 2048, run(1, 8)) and used(device) == (2057, 17)
 }
+
+test "a clone that fails at a full count goes on once an address lets go of the copy" {
+  var device = Device(1000, 1)
+  device.write(0, blocks([a].repeat(128)))
+  expect device.clone(0, 200, 128) fails Error.no_space(127)
+  expect holds(device, 326, [a, 0])
+  device.discard(0, 1)
+  device.clone(127, 327, 1)
+  expect holds(device, 327, [a]) and used(device) == (255, 1)
+}
+
+// Address 255 is the only one with the second copy.
+fn with_255_clones() -> Device {
+  var device = Device(1000, 3)
+  device.write(0, blocks([a]))
+  for address in 1..=255 { device.clone(0, address, 1) }
+  expect used(device) == (256, 2)
+  device
+}
+
+test "a second copy that gets other bytes isn't shared by the next clone" {
+  var device = with_255_clones()
+  device.write(255, blocks([b]))
+  device.clone(0, 256, 1)
+  expect holds(device, 254, [a, b, a]) and used(device) == (257, 3)
+}
+
+test "discarding clones doesn't merge a template's copies" {
+  var device = with_255_clones()
+  device.discard(1, 254)
+  expect holds(device, 0, [a]) and holds(device, 255, [a]) and used(device) == (2, 2)
+}

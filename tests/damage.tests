@@ -3,7 +3,7 @@
 import dedup { KeptDevice, min_index_bytes }
 import grants { fake_folder }
 import system { FakeDisk }
-import ../helpers { blocks, holds, let_go, run, used }
+import ../helpers { blocks, holds, let_go, reopen, run, used }
 
 with Fs, Disk, FileInfo, FileControl = FakeDisk.new()
 
@@ -97,4 +97,18 @@ test "removing a new log doesn't bring back the one that it replaced" {
   Disk.restart(0)
   _ = Fs.files.swap_remove(log_in(Fs.files))
   expect KeptDevice.open(fake_folder()) fails :damaged
+}
+
+test "a flush doesn't notice a byte that's changed while the device is open, but the next open does" {
+  var kept = KeptDevice.create(fake_folder(), 1000, 100)
+  kept.write(0, blocks([1, 2]))
+  kept.flush()
+  kept = reopen(kept)
+  name = log_in(Fs.files)
+  Fs.files[name][100] ^= 1
+
+  kept.write(1, blocks([3]))
+  kept.flush()
+  expect holds(kept.device, 0, [1, 3])
+  expect reopen(kept) fails :damaged
 }

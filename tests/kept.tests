@@ -1,6 +1,6 @@
 // Creating, flushing and opening a kept device, on a disk that doesn't fail.
 
-import dedup { Device, KeptDevice, Work, block_size, min_index_bytes }
+import dedup { Device, Error, KeptDevice, Overlap, Work, block_size, min_index_bytes }
 import grants { fake_folder }
 import system { FakeDisk }
 import ../helpers { blocks, holds, let_go, reopen, run, used }
@@ -50,6 +50,19 @@ test "a clone is saved by the next flush, and not before" {
   expect holds(kept.device, 10, [a, b, 0, a]) and used(kept.device) == (6, 2)
   kept.write(1, blocks([c]))
   expect holds(kept.device, 0, [a, c, 0, a]) and holds(kept.device, 10, [a, b, 0, a])
+}
+
+test "a clone that failed partway is saved as far as it got, and bad calls are still refused" {
+  var kept = KeptDevice.create(fake_folder(), 1000, 1)
+  kept.write(0, blocks([a].repeat(128)))
+  expect kept.clone(0, 200, 128) fails Error.no_space(127)
+  kept.flush()
+
+  kept = reopen(kept)
+  expect holds(kept.device, 326, [a, 0]) and used(kept.device) == (255, 1)
+  expect kept.clone(0, 999, 2) fails Error.out_of_range
+  expect kept.clone(0, 1, 2) fails Overlap {}
+  expect kept.write(0, blocks([a])[1..]) fails :partial_block
 }
 
 test "a full count and full storage are still full after reopening, and can be flushed" {
