@@ -14,8 +14,10 @@ must only panic explicitly
 
 import grants
 import io
-import system { Disk }
-import ./flush_log { End, Writer }
+import system
+import ./flush_log { Writer }
+import ./folder_lock { Lock, try_lock }
+import ./folder_names { Flush, draft_name, flushes_in, lock_name }
 
 pub type Error = no_device | already_a_device | in_use | damaged | disk(io.Error)
 
@@ -31,53 +33,14 @@ Error is Shown {
   }
 }
 
-// This file is locked by whoever has the folder. It's made before the first log, and is empty until
-// after it, so a log that's been removed can be told from a create that was interrupted.
-const lock_name = "dedup-device"
-const lock_text = "This folder has a dedup device. All of its dedup- files are needed.\n"
-
-const draft_name = "dedup-draft"
-const log_prefix = "dedup-log-"
-
-data Flush {
-  number: Size,
-  end: End,
-  replaces: u64? = none,  // The checksum of the flush before, if this one started a new log.
-}
-
-fn Flush.name(self) -> Text {
-  var name = "{log_prefix}{@number}-{@end.size}-{@end.checksum}"
-  if @end.resumed > 0 { name.add("-resumed-{@end.resumed}") }
-  if @replaces is some(checksum) { name.add("-replaces-{checksum}") }
-  name
-}
-
-fn Flush.from_name(name: Str) -> Flush? {
-  words = (try name.strip_prefix(log_prefix)).split('-').list()
-  [number, size, checksum, ..] = words else return none
-  end = End { size: try size_in(size), checksum: try checksum.to_u64() }
-  var flush = Flush { number: try size_in(number), end }
-  if words is [_, _, _, "resumed", at] { flush.end.resumed = try size_in(at) }
-  if words is [_, _, _, "replaces", replaced] { flush.replaces = replaced.to_u64() }
-  if flush.name() == name { flush } else { none }
-}
-
-fn size_in(word: Str) -> Size? { Size.of(try word.to_int()) }
-
-// The latest is last.
-fn flushes_in(names: [Text]) -> List<Flush> {
-  names.filter_map(name => Flush.from_name(name)).sorted_by(flush => flush.number)
-}
-
 // The log's file from `start` on, which no other folder can add to while this has it locked.
 type Tail { log: io.File, start: Size }
 
 pub unique type Folder {
   files: grants.Writable,
-  lock: io.File,
-  new_lock: io.File? = none,  // A rename that failed may have put this in its place.
-  last: Flush?,               // The one that the log is named for.
-  replaced: Flush? = none,    // Its log is still to be removed.
+  lock: Lock,
+  last: Flush?,             // The one that the log is named for.
+  replaced: Flush? = none,  // Its log is still to be removed.
   are_names_synced: Bool,
   begun: Flush? = none,  // A rename that failed may still have named it for this one.
   tail: Tail? = none,    // It's kept until a flush has taken effect, or has been cut off.
@@ -89,8 +52,8 @@ pub fn Folder.create(take files: grants.Writable) -> Folder fails Error | io.Err
 
   // The lock's file is never made again beside a log, since a device may have the one that's gone.
   mode: system.OpenMode = if has_log(files) { :write } else { :open_or_create }
-  lock = take_lock(edit files, mode) else fail Error.already_a_device
-  if has_log(files) or lock.size() > 0 { fail Error.already_a_device }
+  lock = Lock.acquire(edit files, mode) else fail Error.already_a_device
+  if has_log(files) or lock.is_marked() { fail Error.already_a_device }
   files.sync_parent(lock_name)
   Folder { files, lock, last: none, are_names_synced: true }
 }
@@ -104,9 +67,9 @@ pub fn Folder.open(
 ) -> Folder fails Error | io.Error {
   // This comes first, so that a device that's being created isn't taken for a damaged one.
   had_log = has_log(files)
-  lock = take_lock(edit files, :write) else fail if had_log { Error.damaged } else { :no_device }
+  lock = Lock.acquire(edit files, :write) else fail if had_log { Error.damaged } else { :no_device }
   var flushes = flushes_in(files.readable.list_names("."))
-  last = flushes.pop() else fail if lock.size() > 0 { Error.damaged } else { :no_device }
+  last = flushes.pop() else fail if lock.is_marked() { Error.damaged } else { :no_device }
   replaced = flushes.pop()
   if not flushes.is_empty() { fail Error.damaged }
   if replaced is some(earlier)
@@ -145,32 +108,6 @@ fn has_log(files: grants.Writable) -> Bool fails io.Error {
   not flushes_in(names).is_empty()
 }
 
-// Returns none if its file is missing and isn't to be created.
-fn take_lock(edit files: grants.Writable, mode: system.OpenMode) -> io.File?
-    fails Error | io.Error {
-  lock = files.open(lock_name, mode, none) catch io.Error(e) {
-    if e.reason is :missing and mode is :write { return none }
-    fail e
-  }
-
-  // If the sizes differ, a device has marked the folder since this file was opened.
-  if not try_lock(lock) or lock.size() != lock_bytes(files) { fail Error.in_use }
-  lock
-}
-
-fn lock_bytes(files: grants.Writable) -> Int? fails io.Error {
-  files.readable.stat(lock_name)?.size
-}
-
-// Returns false if another handle has it locked.
-fn try_lock(file: io.File) -> Bool fails io.Error {
-  match Disk.lock(file.handle, 0, 1, :exclusive) {
-    :done => true
-    :failed(:busy) => false
-    :failed(reason) => fail file.error(reason)
-  }
-}
-
 // The most bytes that a flush could write. The limit is far above what any device's lists allow.
 pub type Bound = i128 where -(1 << 80) <= it <= 1 << 80
 
@@ -207,8 +144,7 @@ pub fn Folder.flush(
 
   // While an old log is there, removing the new one would bring back an earlier flush.
   if is_whole { @tidy() }
-  if lock_bytes(@files) == 0 { @mark() }
-  if @new_lock.take() is some(lock) { @lock = lock }
+  @lock.mark(edit @files)
   @are_names_synced = true
 }
 
@@ -269,14 +205,4 @@ fn Folder.tidy(edit self) fails Error | io.Error {
   // These bytes are from a flush of this device's that failed, so no folder has a name for them.
   if @tail is some(tail) and tail.log.size() > tail.start { tail.log.resize(tail.start) }
   @tail = none
-}
-
-// Replaces the lock's file, since writing in it would also mark a linked folder that has no log.
-fn Folder.mark(edit self) fails Error | io.Error {
-  file = @files.open(draft_name, :create_new, none)
-  if not try_lock(file) { fail Error.in_use }
-  file.write_at(0, lock_text)
-  file.sync()
-  @new_lock = file
-  @files.rename(draft_name, lock_name)
 }
