@@ -36,14 +36,24 @@ Error is Shown {
 // The log's file from `start` on, which no other folder can add to while this has it locked.
 type Tail { log: io.File, start: Size }
 
+// This is for the bytes of a flush that never took effect, so no folder has a name for them.
+fn Tail.cut_off(self) fails io.Error {
+  if @log.size() > @start { @log.resize(@start) }
+}
+
+// Where the latest flush stopped. The next one starts by recovering from there.
+type State =
+  | finished  // It succeeded.
+  | unsynced  // Nothing is left over, but the names may not all be on the disk.
+  | writing(Tail?)  // Some of its bytes may be in the draft, or in the tail.
+  | renaming(Flush, Tail?)  // Its bytes are on the disk, and it may or may not have taken effect.
+  | replacing(Flush)  // It has taken effect in a new log, and this earlier one is still there.
+
 pub unique type Folder {
   files: grants.Writable,
   lock: Lock,
-  last: Flush?,             // The one that the log is named for.
-  replaced: Flush? = none,  // Its log is still to be removed.
-  are_names_synced: Bool,
-  begun: Flush? = none,  // A rename that failed may still have named it for this one.
-  tail: Tail? = none,    // It's kept until a flush has taken effect, or has been cut off.
+  last: Flush?,  // The latest that's known to have taken effect.
+  state: State,
 }
 
 // Takes a folder that has no device. It has one once a flush has taken effect.
@@ -55,7 +65,7 @@ pub fn Folder.create(take files: grants.Writable) -> Folder fails Error | io.Err
   lock = Lock.acquire(edit files, mode) else fail Error.already_a_device
   if has_log(files) or lock.is_marked() { fail Error.already_a_device }
   files.sync_parent(lock_name)
-  Folder { files, lock, last: none, are_names_synced: true }
+  Folder { files, lock, last: none, state: :finished }
 }
 
 // Takes a folder that has a device, and gives `accept` its frames, as `flush_log.read` does.
@@ -81,7 +91,8 @@ pub fn Folder.open(
     fail Error.damaged
   }
 
-  Folder { files, lock, last, replaced, are_names_synced: false }
+  state: State = if replaced is some(earlier) { :replacing(earlier) } else { :unsynced }
+  Folder { files, lock, last, state }
 }
 
 // Whether the later flush started a new log in place of the earlier one's.
@@ -129,23 +140,27 @@ pub fn Folder.flush(
   claim before grants.Writable.rename(_, _, _, durable) { durable and Writer.finish returned _ }
   claim if succeeds { Folder.save returned _ }
 
-  @tidy()
+  @recover()
 
   // If a power cut could undo an earlier rename or removal but keep this flush's rename, it could
   // leave two logs that open would refuse.
-  if not replace(edit @are_names_synced, false) { @files.sync_parent(lock_name) }
-  @tail = @take_tail()
-  is_whole = @tail is not some(tail) or should_start_again(tail.start, changed_bytes, whole_bytes)
-  @save(is_whole, fill) catch e {
+  if replace(edit @state, :unsynced) is not :finished { @files.sync_parent(lock_name) }
+  tail = @take_tail()
+  is_whole = tail is not some(held) or should_start_again(held.start, changed_bytes, whole_bytes)
+  @save(tail, is_whole, fill) catch e {
     // This gives a full disk its space back. If it can't, the next flush tries again.
-    @tidy() catch _ {}
+    @recover() catch _ {}
     fail e
   }
 
   // While an old log is there, removing the new one would bring back an earlier flush.
-  if is_whole { @tidy() }
+  if is_whole {
+    @check_for_damage(@files.readable.list_names("."))
+    @remove_replaced_log()
+  }
+
   @lock.mark(edit @files)
-  @are_names_synced = true
+  @state = :finished
 }
 
 // Returns none if there's no log, or if another folder is adding to its file.
@@ -158,8 +173,13 @@ fn Folder.take_tail(edit self) -> Tail? fails Error | io.Error {
   Tail { log, start }
 }
 
-fn Folder.save(edit self, is_whole: Bool, fill: fn(edit Writer, Bool) fails io.Error)
-    fails io.Error {
+// Writes a flush, and has it take effect. If it fails, the state says where it stopped.
+fn Folder.save(
+  edit self,
+  take tail: Tail?,
+  is_whole: Bool,
+  fill: fn(edit Writer, Bool) fails io.Error,
+) fails io.Error {
   claim if succeeds { grants.Writable.rename returned _ }
 
   (name, start) = if not is_whole and @last is some(last) {
@@ -168,41 +188,63 @@ fn Folder.save(edit self, is_whole: Bool, fill: fn(edit Writer, Bool) fails io.E
     (Text(draft_name), flush_log.empty)
   }
 
-  var writer = Writer(@files.open(name, if is_whole { :create_new } else { :write }, none), start)
-  if not is_whole and @tail is some(tail) { writer.pass_over(tail.start) }
-  fill(edit writer, is_whole)
-  end = writer.finish()
+  end = {
+    var writer = Writer(@files.open(name, if is_whole { :create_new } else { :write }, none), start)
+    if not is_whole and tail is some(held) { writer.pass_over(held.start) }
+    fill(edit writer, is_whole)
+    writer.finish()
+  } catch e {
+    @state = :writing(tail)
+    fail e
+  }
+
   number = Size.of((@last?.number else 0) + 1) else panic("no device lives that long")
   next = Flush { number, end, replaces: if is_whole { @last?.end.checksum } else { none } }
-  @begun = next
+  @state = :renaming(next, tail)
   @files.rename(name, next.name())
   @take_effect(next)
 }
 
 fn Folder.take_effect(edit self, flush: Flush) {
-  if flush.replaces is not none { @replaced = @last }
-  @last = flush
-  @begun = none
-  @tail = none
-}
-
-// Removes all but the last flush to have taken effect. Fails with :damaged if someone else has
-// changed the folder so that it no longer has that, or has a flush that isn't this device's.
-fn Folder.tidy(edit self) fails Error | io.Error {
-  names = @files.readable.list_names(".")
-  flushes = flushes_in(names)
-  if @begun is some(begun) and flushes.has(begun) { @take_effect(begun) }
-  if flushes.last() != @last or not names.has(lock_name) { fail Error.damaged }
-  if flushes.any(flush => flush != @last and flush != @replaced) { fail Error.damaged }
-  if names.has(draft_name) { @files.remove(draft_name) }
-  if @replaced is some(replaced) {
-    // The flush that made the new log may have stopped before its name was on the disk.
-    @files.sync_parent(lock_name)
-    @files.remove(replaced.name())
-    @replaced = none
+  @state = if flush.replaces is not none and @last is some(earlier) {
+    :replacing(earlier)
+  } else {
+    :unsynced
   }
 
-  // These bytes are from a flush of this device's that failed, so no folder has a name for them.
-  if @tail is some(tail) and tail.log.size() > tail.start { tail.log.resize(tail.start) }
-  @tail = none
+  @last = flush
+}
+
+// Removes what's left of a flush that failed or was interrupted, or of the log that it replaced.
+fn Folder.recover(edit self) fails Error | io.Error {
+  names = @files.readable.list_names(".")
+  if @state is :renaming(next, _) and names.has(next.name()) { @take_effect(next) }
+  @check_for_damage(names)
+  if names.has(draft_name) { @files.remove(draft_name) }
+  match @state {
+    :finished | :unsynced => {}
+    :writing(tail) | :renaming(_, tail) => {
+      if tail is some(held) { held.cut_off() }
+      @state = :unsynced
+    }
+    :replacing(_) => @remove_replaced_log()
+  }
+}
+
+// Fails if someone else has changed the folder so that it no longer has the lock or the last flush,
+// or has a flush that isn't this device's.
+fn Folder.check_for_damage(self, names: [Text]) fails Error {
+  flushes = flushes_in(names)
+  replaced: Flush? = if @state is :replacing(earlier) { earlier } else { none }
+  if flushes.last() != @last or not names.has(lock_name) { fail Error.damaged }
+  if flushes.any(flush => flush != @last and flush != replaced) { fail Error.damaged }
+}
+
+fn Folder.remove_replaced_log(edit self) fails io.Error {
+  :replacing(earlier) = @state else return
+
+  // The flush that made the new log may have stopped before its name was on the disk.
+  @files.sync_parent(lock_name)
+  @files.remove(earlier.name())
+  @state = :unsynced
 }
