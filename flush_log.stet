@@ -103,60 +103,52 @@ fn stretches(file: io.File, end: End) -> List<Stretch>? fails io.Error {
   found.reversed()
 }
 
-// Gives the contents of each frame up to that end, once its checksum has been checked. Returns
-// false if the file isn't as it was written, or if `accept` does. What's past the end is ignored.
-pub fn read(file: io.File, end: End, accept: fn([u8]) -> Bool) -> Bool fails io.Error {
+// Where a frame starts in the file, and the size that it gives for its contents.
+pub data Frame { start: Size, size: u32 }
+
+pub fn Frame.ends_flush(self) -> Bool { @size == 0 }
+
+// Where the next one starts.
+pub fn Frame.stop(self) -> Int {
+  contents = @start + size_bytes
+  if @ends_flush() { contents.round_up(disk_block) } else { contents + @size + checksum_bytes }
+}
+
+// Visits each frame up to that end, and reads only their sizes. Returns false if they don't lead
+// there, or if `visit` does. What's past the end is ignored.
+pub fn walk(file: io.File, end: End, visit: fn(Frame) -> Bool fails io.Error) -> Bool
+    fails io.Error {
   parts = stretches(file, end) else return false
-  var buffer = List<u8>(), checksum = empty.checksum
   for stretch in parts {
     var at: Int = stretch.start
     while at < stretch.stop {
       decreases stretch.stop - at
 
       head = file.read_exact(at, size_bytes) else return false
-      size = Int(head.load_le32(0))
-      if size == 0 {
-        at = (at + size_bytes).round_up(disk_block)
-        continue
-      }
-
-      if size > 2 * frame_bytes { return false }
-      rest = size + checksum_bytes
-      buffer.grow_to(rest, 0)
-      if file.read_at(at + size_bytes, edit buffer[..rest]) < rest { return false }
-      checksum = crc.crc64(crc.crc64(checksum, head), buffer[..size])
-      if checksum != buffer.load_le64(size) or not accept(buffer[..size]) { return false }
-      at += size_bytes + rest
+      frame = Frame { start: at, size: head.load_le32(0) }
+      if frame.size > 2 * frame_bytes or not visit(frame) { return false }
+      at = frame.stop()
     }
 
     if at != stretch.stop { return false }
   }
 
-  checksum == end.checksum
+  true
 }
 
-// Returns none if it isn't as it was written.
-pub fn first_frame(file: io.File, end: End) -> List<u8>? fails io.Error {
-  var first: List<u8>? = none
-  _ = read(file, end, frame => {
-    first = copy frame
-    false
+// Gives the contents of each frame up to that end, once its checksum has been checked. Returns
+// false if the file isn't as it was written, or if `accept` does.
+pub fn read(file: io.File, end: End, accept: fn([u8]) -> Bool) -> Bool fails io.Error {
+  var buffer = List<u8>(), checksum = empty.checksum
+  is_whole = walk(file, end, frame => {
+    if frame.ends_flush() { return true }
+    size = Int(frame.size)
+    rest = size + checksum_bytes
+    buffer.grow_to(rest, 0)
+    if file.read_at(frame.start + size_bytes, edit buffer[..rest]) < rest { return false }
+    checksum = crc.crc64(crc.crc64(checksum, frame.size.le_bytes()), buffer[..size])
+    checksum == buffer.load_le64(size) and accept(buffer[..size])
   })
 
-  first
-}
-
-// Whether the file's first flush ends there. It goes by the frames' sizes, and checks no more.
-pub fn is_one_flush(file: io.File, end: End) -> Bool fails io.Error {
-  var at = 0
-  while at < end.size {
-    decreases end.size - at
-
-    head = file.read_exact(at, size_bytes) else return false
-    size = Int(head.load_le32(0))
-    if size == 0 { return (at + size_bytes).round_up(disk_block) == end.size }
-    at += size_bytes + size + checksum_bytes
-  }
-
-  false
+  is_whole and checksum == end.checksum
 }

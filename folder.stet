@@ -18,6 +18,7 @@ import system
 import ./flush_log { Writer }
 import ./folder_lock { Lock, try_lock }
 import ./folder_names { Flush, draft_name, flushes_in, lock_name }
+import ./older_logs
 
 pub type Error = no_device | already_a_device | in_use | damaged | disk(io.Error)
 
@@ -69,12 +70,8 @@ pub fn Folder.create(take files: grants.Writable) -> Folder fails Error | io.Err
 }
 
 // Takes a folder that has a device, and gives `accept` its frames, as `flush_log.read` does.
-// `could_be_one_device` is given the first frames of two logs, if their names don't say.
-pub fn Folder.open(
-  take files: grants.Writable,
-  could_be_one_device: pure fn([u8], [u8]) -> Bool,
-  accept: fn([u8]) -> Bool,
-) -> Folder fails Error | io.Error {
+pub fn Folder.open(take files: grants.Writable, accept: fn([u8]) -> Bool) -> Folder
+    fails Error | io.Error {
   // This comes first, so that a device that's being created isn't taken for a damaged one.
   had_log = has_log(files)
   lock = Lock.acquire(edit files, :write) else fail if had_log { Error.damaged } else { :no_device }
@@ -82,8 +79,7 @@ pub fn Folder.open(
   last = flushes.pop() else fail if lock.is_marked() { Error.damaged } else { :no_device }
   replaced = flushes.pop()
   if not flushes.is_empty() { fail Error.damaged }
-  if replaced is some(earlier)
-      and not has_replaced(edit files, last, earlier, could_be_one_device) {
+  if replaced is some(earlier) and not has_replaced(edit files, last, earlier) {
     fail Error.damaged
   }
 
@@ -96,22 +92,10 @@ pub fn Folder.open(
 }
 
 // Whether the later flush started a new log in place of the earlier one's.
-fn has_replaced(
-  edit files: grants.Writable,
-  later: Flush,
-  earlier: Flush,
-  could_be_one_device: pure fn([u8], [u8]) -> Bool,
-) -> Bool fails io.Error {
+fn has_replaced(edit files: grants.Writable, later: Flush, earlier: Flush) -> Bool fails io.Error {
   if later.number != earlier.number + 1 { return false }
   if later.replaces is some(checksum) { return checksum == earlier.end.checksum }
-
-  // Versions before `replaces` and `resumed` didn't say, so all there is to go by is in the logs.
-  if earlier.replaces is not none or earlier.end.resumed > 0 { return false }
-  log = files.open(later.name(), :read, none)
-  flush_log.is_one_flush(log, later.end)
-    and flush_log.first_frame(log, later.end) is some(start)
-    and flush_log.first_frame(files.open(earlier.name(), :read, none), earlier.end) is some(other)
-    and could_be_one_device(start, other)
+  older_logs.could_replace(edit files, later, earlier)
 }
 
 fn has_log(files: grants.Writable) -> Bool fails io.Error {

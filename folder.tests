@@ -12,14 +12,10 @@ fn flush(edit folder: Folder, number: Int) {
 // The numbers of the flushes that are in the log.
 fn read_log() -> List<Int> {
   var numbers = List<Int>()
-  _ = Folder.open(
-    fake_folder(),
-    (_, _) => true,
-    frame => {
-      numbers += bytes.try_decode<List<Int>>(frame) else return false
-      true
-    },
-  )
+  _ = Folder.open(fake_folder(), frame => {
+    numbers += bytes.try_decode<List<Int>>(frame) else return false
+    true
+  })
 
   numbers
 }
@@ -104,7 +100,7 @@ test "two flushes that stop at any steps, and then a power cut, leave logs that 
 
     if number == flushes + 1 and each(false, true) {
       held = none
-      held = Folder.open(fake_folder(), (_, _) => true, _ => true)
+      held = Folder.open(fake_folder(), _ => true)
     }
   }
 

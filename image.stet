@@ -3,7 +3,7 @@
 
 part of dedup
 
-data Sizes { logical_blocks: Size, physical_blocks: Capacity, index_bytes: IndexSize }
+internal data Sizes { logical_blocks: Size, physical_blocks: Capacity, index_bytes: IndexSize }
 
 // Reference counts, free copies, twins and marks aren't saved, since they follow from the rest.
 type Piece =
@@ -14,6 +14,13 @@ type Piece =
   | index(index.Piece)
 
 Piece is Bytes
+
+// The sizes that these pieces start with.
+internal fn sizes_in(pieces: [u8]) -> Sizes? {
+  var at = 0
+  :sizes(sizes) = try binary.try_decode_at<Piece>(pieces, edit at) else return none
+  sizes
+}
 
 // The most bytes that each is saved in.
 const copy_bytes = block_size + 16

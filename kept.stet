@@ -45,11 +45,7 @@ pub fn KeptDevice.open(take files: grants.Writable) -> KeptDevice fails FolderEr
   }
 
   var loading: Loading? = none
-  held = Folder.open(
-    files,
-    have_same_sizes,
-    frame => read_frame(frame, edit loading),
-  ) catch io.Error(e) {
+  held = Folder.open(files, frame => read_frame(frame, edit loading)) catch io.Error(e) {
     fail FolderError.disk(e)
   }
 
@@ -60,17 +56,6 @@ pub fn KeptDevice.open(take files: grants.Writable) -> KeptDevice fails FolderEr
 }
 
 type Loading { sizes: Sizes, image: Image }
-
-// Whether two logs' first frames are those of devices with the same sizes.
-fn have_same_sizes(first: [u8], second: [u8]) -> Bool {
-  sizes_in(first) is some(sizes) and sizes_in(second) == sizes
-}
-
-fn sizes_in(frame: [u8]) -> Sizes? {
-  var at = 0
-  :sizes(sizes) = try binary.try_decode_at<Piece>(frame, edit at) else return none
-  sizes
-}
 
 // Returns false if the frame isn't one that a flush could have written.
 fn read_frame(frame: [u8], edit loading: Loading?) -> Bool {
