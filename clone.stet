@@ -116,9 +116,9 @@ fn Device.clone_block(edit self, from: Int, to: Int, edit leads: List<Placement>
 
   if not @store.share(from, to) {
     prove @has_full_count(from)
-    hint = @store.mapping.twins.find_room(own) else indexed
+    hint = @store.twin_with_room(from) else indexed
     is_placed = @place(to, copy @store.contents(from), print, no_copy, hint)
-    if is_placed { @store.join_twins(own, @store.mapping.copies.get(to)) }
+    if is_placed { @store.join_twins(from, to) }
     prove @has_full_count(from)
     return is_placed
   }

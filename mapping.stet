@@ -4,7 +4,6 @@
 must not panic
 
 import ./sparse_list { SparseList }
-import ./twins { Twins }
 
 // The number of a stored copy. They start at 1.
 pub type CopyId = u32
@@ -24,7 +23,6 @@ pub type Mapping {
   pub readonly free: List<CopyId>,    // Those above the highest are free too.
   pub readonly capacity: Capacity,
   pub readonly mapped: Int,
-  pub readonly twins: Twins = Twins(),
 }
   claim 1 <= @references.size <= @capacity + 1 and @references[0] == 0
   claim every id in @copies.items() { id < @references.size }
@@ -126,27 +124,27 @@ pub fn Mapping.is_sole_owner(self, address: Int) -> Bool {
   @references[@copies.get(address)] == 1
 }
 
-// Makes the address refer to a copy that's in use, or to none.
-pub inline fn Mapping.point(edit self, address: Int, id: CopyId) {
+// Makes the address refer to a copy that's in use, or to none. Returns the one that it had.
+pub inline fn Mapping.point(edit self, address: Int, id: CopyId) -> ignorable CopyId {
   require 0 <= address < @copies.size
   require id == no_copy or @can_share(id)
   claim @capacity == (old self).capacity and @used() <= (old self).used()
   claim is_changed_at((old @copies).items(), @copies.items(), address, id)
-  claim @has_only_pointed(old self, address, id)
+  claim @has_only_pointed(old self, address, id) and result == (old @copies).get(address)
 
   if id != no_copy {
     @references[id] += 1
     @mapped += 1
-    @twins.recount(id, @references[id])
   }
 
   previous = @copies.replace(address, id)
   if previous != no_copy {
     @references[previous] -= 1
     @mapped -= 1
-    @twins.recount(previous, @references[previous])
     if @references[previous] == 0 { @free.push(previous) }
   }
+
+  previous
 }
 
 // Gives the address a copy that it can overwrite: the one that it has, unless that's shared.
@@ -183,24 +181,10 @@ pub fn Mapping.make_private(edit self, address: Int) -> CopyId? {
 
   // The previous copy was shared, so it stays in use.
   previous = @copies.replace(address, id)
-  if previous == no_copy {
-    @mapped += 1
-  } else {
-    @references[previous] -= 1
-    @twins.recount(previous, @references[previous])
-  }
+  if previous == no_copy { @mapped += 1 } else { @references[previous] -= 1 }
 
   id
 }
-
-// Notes that two copies in use have the same bytes.
-pub fn Mapping.join_twins(edit self, first: CopyId, second: CopyId) {
-  require first < @references.size, second < @references.size
-
-  @twins.join(first, second, @references)
-}
-
-pub fn Mapping.leave_twins(edit self, id: CopyId) { @twins.leave(id) }
 
 pub fn Mapping.start_changes(edit self) {
   claim @capacity == old @capacity and @copies.items() == (old @copies).items()

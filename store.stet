@@ -10,12 +10,13 @@ import ./fingerprint { Fingerprint }
 import ./mapping { Capacity, CopyId, Mapping, no_copy }
 import ./sparse_list { SparseList }
 import ./storage { Storage }
+import ./twins { Twins }
 
 const cache_line = 64
 
 // A copy's number is its block on the storage. The block for no_copy is never written, so it reads
-// as zeros.
-pub type Store { pub readonly mapping: Mapping, pub readonly storage: Storage }
+// as zeros. The twins are told whenever a copy's count or bytes change, by `point` and `write`.
+pub type Store { pub readonly mapping: Mapping, pub readonly storage: Storage, twins: Twins }
   claim @storage.size == @mapping.capacity + 1
   claim @storage.block(no_copy) == zeros
 
@@ -26,7 +27,7 @@ pub fn Store.new(addresses: Size, capacity: Capacity) -> Store {
   claim result.size() == addresses
   claim every address in 0..addresses { result.contents(address) == zeros }
 
-  Store { mapping: Mapping(addresses, capacity), storage: Storage(capacity + 1) }
+  Store { mapping: Mapping(addresses, capacity), storage: Storage(capacity + 1), twins: Twins() }
 }
 
 // Puts a store together from a map and blocks that were saved. Returns none if they'd break one of
@@ -49,7 +50,7 @@ pub fn Store.restore(take copies: SparseList, take storage: Storage) -> Store? {
 
   prove every id in mapping.copies.items() { id == no_copy or mapping.references[id] > 0 }
 
-  Store { mapping, storage }
+  Store { mapping, storage, twins: Twins() }
 }
 
 // The number of addresses.
@@ -69,6 +70,16 @@ pub fn Store.prefetch(self, address: Int) {
   for at in 0..block_size by cache_line { data.prefetch(at) }
 }
 
+// Makes an address refer to a copy that's in use, or to none.
+inline fn Store.point(edit self, address: Int, id: CopyId) {
+  require 0 <= address < @size()
+  require id == no_copy or @mapping.can_share(id)
+
+  if id != no_copy { @twins.recount(id, @mapping.references[id] + 1) }
+  previous = @mapping.point(address, id)
+  if previous != no_copy { @twins.recount(previous, @mapping.references[previous]) }
+}
+
 // Makes an address hold zeros.
 pub fn Store.clear(edit self, address: Int) {
   require 0 <= address < @size()
@@ -76,7 +87,7 @@ pub fn Store.clear(edit self, address: Int) {
   claim @mapping.copies.get(address) == no_copy and @mapping.used() <= (old self).mapping.used()
   claim @mapping.has_only_pointed(old @mapping, address, no_copy)
 
-  @mapping.point(address, no_copy)
+  @point(address, no_copy)
 }
 
 // Makes an address hold data that isn't all zeros, and returns the copy that has it. That's the
@@ -112,7 +123,7 @@ pub inline fn Store.write(
   claim @mapping.keeps_full_copies(old @mapping, address)
 
   if @mapping.can_share(hint) and @storage.holds(hint, data, hint == equal_to) {
-    @mapping.point(address, hint)
+    @point(address, hint)
     return hint
   }
 
@@ -124,10 +135,8 @@ pub inline fn Store.write(
   }
 
   id = try @mapping.make_private(address)
-  if id == current and @mapping.twins.has(id) and @storage.block(id) != data {
-    @mapping.leave_twins(id)
-  }
-
+  @twins.recount(current, @mapping.references[current])
+  @twins.rewrite(id, @storage.block(id), data)
   @storage.write(id, data)
   id
 }
@@ -143,7 +152,7 @@ pub fn Store.merge(edit self, address: Int, hint: CopyId) -> Bool {
   own = @mapping.copies.get(address)
   if hint == own or own == no_copy { return false }
   if not (@mapping.can_share(hint) and @storage.are_equal(own, hint)) { return false }
-  @mapping.point(address, hint)
+  @point(address, hint)
   true
 }
 
@@ -166,15 +175,22 @@ pub fn Store.share(edit self, from: Int, to: Int) -> Bool {
   id = @mapping.copies.get(from)
   if id == @mapping.copies.get(to) { return true }
   if id != no_copy and not @mapping.can_share(id) { return false }
-  @mapping.point(to, id)
+  @point(to, id)
   true
 }
 
-// Notes that two copies in use have the same bytes. A twin is only ever a hint.
-pub fn Store.join_twins(edit self, first: CopyId, second: CopyId) {
-  require first < @mapping.references.size, second < @mapping.references.size
+// A copy whose count isn't full, and that's likely to have the same bytes as the address's.
+pub fn Store.twin_with_room(self, address: Int) -> CopyId? {
+  require 0 <= address < @size()
 
-  @mapping.join_twins(first, second)
+  @twins.find_room(@mapping.copies.get(address))
+}
+
+// Notes that two addresses hold the same bytes, which aren't zeros. A twin is only ever a hint.
+pub fn Store.join_twins(edit self, first: Int, second: Int) {
+  require 0 <= first < @size(), 0 <= second < @size()
+
+  @twins.join(@mapping.copies.get(first), @mapping.copies.get(second), @mapping.references)
 }
 
 // Joins all the copies in use that have the same bytes, given each copy's fingerprint.
@@ -195,7 +211,9 @@ pub fn Store.find_twins(edit self, prints: [Fingerprint]) {
 
   for i in 1..ids.size {
     (a, b) = (ids[i - 1], ids[i])
-    if prints[a] == prints[b] and @storage.block(a) == @storage.block(b) { @join_twins(a, b) }
+    if prints[a] == prints[b] and @storage.block(a) == @storage.block(b) {
+      @twins.join(a, b, @mapping.references)
+    }
   }
 }
 

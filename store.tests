@@ -113,8 +113,8 @@ test "what would break a rule isn't restored" {
 test "a copy stays a twin when it's written with its own bytes, and not when it gets others" {
   var store = Store(max_references + 1, 2)
   for address in 0..=max_references { _ = store.write(address, filled(1), 1) }
-  store.join_twins(1, 2)
+  store.join_twins(0, max_references)
   byte = each(u8(1), 2)
   expect store.write(max_references, filled(byte), no_copy) == 2
-  expect (store.mapping.twins.find_room(1) == 2) == (byte == 1)
+  expect (store.twin_with_room(0) == 2) == (byte == 1)
 }

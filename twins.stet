@@ -19,7 +19,7 @@ pub fn Twins.new() -> Twins { Twins {} }
 
 fn Twins.family_of(self, id: CopyId) -> Family { @families.get(id) else no_family }
 
-pub fn Twins.has(self, id: CopyId) -> Bool { @family_of(id) != no_family }
+fn Twins.has(self, id: CopyId) -> Bool { @family_of(id) != no_family }
 
 // A copy in this one's family whose count isn't full.
 pub fn Twins.find_room(self, id: CopyId) -> CopyId? {
@@ -46,18 +46,22 @@ pub fn Twins.join(edit self, first: CopyId, second: CopyId, references: [u8]) {
   }
 }
 
-// This is for a copy that's freed, or that gets other bytes.
-pub fn Twins.leave(edit self, id: CopyId) {
-  if not @has(id) { return }
-  @set_room(id, false)
-  @families[id] = no_family
-}
-
 // Notes a copy's count, each time that it has gone up or down by one.
 pub inline fn Twins.recount(edit self, id: CopyId, count: u8) {
   if not @has(id) { return }
   if count == 0 { @leave(id) }
   if count >= max_references - 1 { @set_room(id, count < max_references) }
+}
+
+// Notes that a copy is being written. It only stays in its family if its bytes stay the same.
+pub inline fn Twins.rewrite(edit self, id: CopyId, before: [u8], after: [u8]) {
+  if @has(id) and before != after { @leave(id) }
+}
+
+fn Twins.leave(edit self, id: CopyId) {
+  if not @has(id) { return }
+  @set_room(id, false)
+  @families[id] = no_family
 }
 
 fn Twins.set_room(edit self, id: CopyId, has_room: Bool) {
