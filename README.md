@@ -342,7 +342,6 @@ For a `KeptDevice`:
   what a crash leaves there, or that `create`, `open` or `flush` ever succeeds. See below.
 - A kept device's `read`, `write`, `clone` and `discard` just call those of the `Device` inside.
   That they do is only tested.
-- They assume that the library code that Stet hasn't proved works as its authors say.
 - They assume that there's memory. If there's none for a new copy, a stretch of the map or a page of
   the history, the program stops.
 - The limits on work are about what `work()` counts. They don't cover time, the comparisons with

@@ -144,7 +144,6 @@ fn Image.finish(take self) -> Device? {
   }
 
   @index.reset_work()
-  var store = try Store.restore(take @copies, take @storage)
-  store.find_twins(@prints)
+  store = try Store.restore(take @copies, take @storage, @prints)
   Device { store, index: take @index, marks: take @marks, successors: take @successors }
 }

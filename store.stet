@@ -30,9 +30,13 @@ pub fn Store.new(addresses: Size, capacity: Capacity) -> Store {
   Store { mapping: Mapping(addresses, capacity), storage: Storage(capacity + 1), twins: Twins() }
 }
 
-// Puts a store together from a map and blocks that were saved. Returns none if they'd break one of
-// its rules.
-pub fn Store.restore(take copies: SparseList, take storage: Storage) -> Store? {
+// Puts a store together from a map and blocks that were saved, given each copy's fingerprint.
+// Returns none if they'd break one of its rules.
+pub fn Store.restore(
+  take copies: SparseList,
+  take storage: Storage,
+  prints: [Fingerprint],
+) -> Store? {
   require storage.size > 0
   claim if result is some(restored) {
     restored.mapping.copies.items() == (old copies).items()
@@ -50,7 +54,34 @@ pub fn Store.restore(take copies: SparseList, take storage: Storage) -> Store? {
 
   prove every id in mapping.copies.items() { id == no_copy or mapping.references[id] > 0 }
 
-  Store { mapping, storage, twins: Twins() }
+  found = find_twins(mapping, storage, prints)
+  Store { mapping, storage, twins: found }
+}
+
+// Joins all the copies in use that have the same bytes, given each copy's fingerprint. It only
+// reads those whose fingerprints are equal.
+fn find_twins(mapping: Mapping, storage: Storage, prints: [Fingerprint]) -> Twins {
+  require mapping.capacity < storage.size
+
+  var found = Twins(), first_with_print = Map<Fingerprint, CopyId>()
+
+  // This is only for fingerprints that collide, since it has to hash the whole block again.
+  var first_with_bytes = Map<[u8], CopyId>()
+  for number, print in prints {
+    invariant every _, id in first_with_print { id < mapping.references.size }
+    invariant every _, id in first_with_bytes { id < mapping.references.size }
+
+    if not mapping.is_in_use(number) { continue }
+    id = u32(number)
+    var first = copy first_with_print.get_or_insert(print, id)
+    if first != id and storage.block(first) != storage.block(id) {
+      first = first_with_bytes.get_or_insert(storage.block(id), id)
+    }
+
+    if first != id { found.join(first, id, mapping.references) }
+  }
+
+  found
 }
 
 // The number of addresses.
@@ -191,30 +222,6 @@ pub fn Store.join_twins(edit self, first: Int, second: Int) {
   require 0 <= first < @size(), 0 <= second < @size()
 
   @twins.join(@mapping.copies.get(first), @mapping.copies.get(second), @mapping.references)
-}
-
-// Joins all the copies in use that have the same bytes, given each copy's fingerprint.
-pub fn Store.find_twins(edit self, prints: [Fingerprint]) {
-  var ids = List<CopyId>()
-  for id in 0..prints.size {
-    if @mapping.is_in_use(id) { ids.push(u32(id)) }
-  }
-
-  // This leaves equal blocks next to each other, and only reads those whose fingerprints are equal.
-  ids.sort_with((a, b) => {
-    if prints[a] != prints[b] {
-      prints[a] < prints[b]
-    } else {
-      @storage.block(a) < @storage.block(b)
-    }
-  })
-
-  for i in 1..ids.size {
-    (a, b) = (ids[i - 1], ids[i])
-    if prints[a] == prints[b] and @storage.block(a) == @storage.block(b) {
-      @twins.join(a, b, @mapping.references)
-    }
-  }
 }
 
 // Forgets which addresses and copies have changed, and notes those that do from now on.

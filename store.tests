@@ -86,12 +86,13 @@ test "it notes the copies that are written, and the groups of addresses that cha
   expect store.mapping.copies.changed_groups.list() == [1, 6]
 }
 
-// The copies are by address, and the bytes fill the blocks from no_copy's on.
+// The copies are by address, and the bytes fill the blocks from no_copy's on. Only odd and even
+// bytes have different fingerprints.
 fn restored(copies: [CopyId], bytes: [u8]) -> Store? {
   var map = SparseList(copies.size), storage = Storage(bytes.size)
   for address, id in copies { _ = map.replace(address, id) }
   for id, byte in bytes { storage.write(id, filled(byte)) }
-  Store.restore(map, storage)
+  Store.restore(map, storage, bytes.map(byte => u64(byte % 2)))
 }
 
 test "a restored store has exact counts, and hands out just the copies that nobody has" {
@@ -108,6 +109,15 @@ test "what would break a rule isn't restored" {
   expect restored([2], [0, 1]) is none
   expect restored([1], [0, 0]) is none
   expect restored([0], [1, 1]) is none
+}
+
+test "restored copies are twins just if they're in use and equal, though fingerprints collide" {
+  bytes: List<u8> = [0, 1, 1, 3, 2, 5, 3, 1, 2, 3, 4]
+  store = restored([2, 3, 4, 5, 6, 7, 8, 9, 10], bytes) else panic("it breaks no rule")
+
+  // Each family's lowest copy is offered first. Copies 5 and 10 have no twin.
+  found = List.filled_by(9, address => store.twin_with_room(address) else no_copy)
+  expect found == [2, 3, 4, no_copy, 3, 2, 4, 3, no_copy]
 }
 
 test "a copy stays a twin when it's written with its own bytes, and not when it gets others" {
