@@ -137,101 +137,3 @@ fn Device.clone_block(edit self, from: Int, to: Int, edit leads: List<Placement>
 // template that has too many jobs for one copy would store it again, each time that a clone had
 // taken the last place in its counts.
 fn is_crowded(references: u8) -> Bool { references > max_references / 2 }
-
-// Whether the first `count` blocks that the source had are at the destination, and all else is as
-// it was before.
-pub spec fn Device.is_cloned(
-  self,
-  before: Device,
-  source: Int,
-  destination: Int,
-  count: Int,
-) -> Bool {
-  @size() == before.size() and every at in 0..@size() {
-    @contents(at) == before.contents(
-      if destination <= at < destination + count { source + at - destination } else { at }
-    )
-  }
-}
-
-// Whether each copy's count has room for all the addresses that a clone would add to it.
-pub spec fn Device.has_room_for(self, source: Int, destination: Int, count: Int) -> Bool {
-  references = @store.mapping.references
-  every id in 1..references.size {
-    references[id] + @added_addresses(id, source, destination, count) <= 255
-  }
-}
-
-// How many of the destination's addresses don't have the copy, where the source's does.
-pub spec fn Device.added_addresses(
-  self,
-  id: Int,
-  source: Int,
-  destination: Int,
-  count: Int,
-) -> Int {
-  claim result >= 0
-
-  if count <= 0 { return 0 }
-  last = count - 1
-  @added_addresses(id, source, destination, last)
-    + Int(@copy_at(source + last) == id and @copy_at(destination + last) != id)
-}
-
-// Whether one address's copy has room for another address, or has it already.
-spec fn Device.can_share_with(self, from: Int, to: Int) -> Bool {
-  not @has_full_count(from) or @copy_at(to) == @copy_at(from)
-}
-
-// Whether nothing has been stored, no other address has moved, and only that copy's count has
-// risen.
-spec fn Device.has_only_pointed(self, before: Device, address: Int, id: CopyId) -> Bool {
-  @has_stored_nothing(before) and @store.mapping.has_only_pointed(before.store.mapping, address, id)
-}
-
-// Whether nothing has been stored, and the map has changed by no more than cloning that many
-// blocks.
-spec fn Device.has_only_shared(
-  self,
-  before: Device,
-  source: Int,
-  destination: Int,
-  count: Int,
-) -> Bool {
-  now = @store.mapping.references
-  was = before.store.mapping.references
-  @has_stored_nothing(before)
-    and @size() == before.size()
-    and now.size == was.size
-    and (every at in 0..@size() {
-      destination <= at < destination + count or @copy_at(at) == before.copy_at(at)
-    })
-    and every id in 1..now.size {
-      now[id] <= was[id] + before.added_addresses(id, source, destination, count)
-    }
-}
-
-// Whether the work since leaves enough, of what that many blocks may cost, to follow the leads.
-spec fn Device.can_afford(self, before: Device, blocks: Int, leads: Int) -> Bool {
-  now = @work()
-  was = before.work()
-  now.data_writes - was.data_writes <= blocks
-    and now.comparisons - was.comparisons + leads <= 1026 * blocks
-    and now.index_reads - was.index_reads <= 34 * blocks
-    and @index.history.progress() - before.index.history.progress() + leads <= 1025 * blocks
-    and @index.history.restored == before.index.history.restored
-}
-
-pub spec fn Device.copy_at(self, address: Int) -> CopyId {
-  if 0 <= address < @size() { @store.mapping.copies.get(address) } else { no_copy }
-}
-
-pub spec fn Device.has_stored_nothing(self, before: Device) -> Bool {
-  @work().data_writes <= before.work().data_writes
-    and @usage().physical_used <= before.usage().physical_used
-}
-
-// Whether the address has a copy that no more addresses can share.
-pub spec fn Device.has_full_count(self, address: Int) -> Bool {
-  0 <= address < @size() and @store.mapping.references[@store.mapping.copies.get(address)] == 255
-}
