@@ -49,46 +49,50 @@ pub fn Device.clone(edit self, source: Int, destination: Int, count: Int) fails 
 
   var done: Size = 0, leads = List<Placement>()
   while done < count {
-    invariant @is_cloned(old self, source, destination, min(done, count))
-    invariant @can_afford(old self, min(done, count), leads.size)
-    invariant if done == 0 { identical(self, old self) and leads.is_empty() }
-    invariant if has_room {
-      @has_only_shared(old self, source, destination, min(done, count))
-    }
+    invariant @is_partly_cloned(old self, source, destination, count, done, leads.size)
 
-    from = source + done
-    to = destination + done
     spec before = self
-    spec was_done = done
-    prove if has_room { @copy_at(from) == no_copy or @can_share_with(from, to) } by {
-      added_addresses_only_rise(old self, @copy_at(from), source, destination, done + 1, count)
-    }
-
-    if @store.mapping.copies.get(from) != no_copy {
-      // Most of the time goes on fetching each block, to fingerprint it for the index.
-      if done + 1 < count { @store.prefetch(from + 1) }
-      if not @clone_block(from, to, edit leads) { fail Error.no_space(done) }
-      done += 1
-    } else if @store.mapping.copies.get(to) != no_copy {
-      @store.clear(to)
-      done += 1
-    } else {
-      copies = @store.mapping.copies
-      done += max(1, min(copies.skip_zeros(from) - from, copies.skip_zeros(to) - to))
-    }
-
-    prove if has_room {
-      @has_only_shared(old self, source, destination, min(done, count))
-    } by {
-      sharing_goes_on(old self, before, self, source, destination, was_done, min(done, count))
-    }
+    step = @clone_next(source + done, destination + done, count - done, edit leads)
+    proof cloning_goes_on(old self, before, self, source, destination, count, done, step)
+    done += step else fail Error.no_space(done)
   }
 
-  // A lead moves an address to another copy, which may be the source's. So none is followed while
-  // the clone could still need that room, and those for other addresses would take the next
-  // clone's.
+  // A lead names another copy for an address that was written lately. Moving the address there
+  // adds to that copy's count, and it may be one of the source's. So leads wait until every block
+  // has been cloned, or they could use up room that a later block needs. Those for addresses
+  // outside the destination are dropped, since they'd use up room that the next clone needs.
   if leads.is_empty() { return }
   @follow(leads.filter(lead => destination <= lead.address < destination + count))
+}
+
+// Clones the first of the blocks that are left, or passes over a stretch that's empty in both
+// ranges. Returns how many blocks that was, or none if there's no room.
+inline fn Device.clone_next(
+  edit self,
+  from: Int,
+  to: Int,
+  left: Size,
+  edit leads: List<Placement>,
+) -> Size? {
+  require 0 <= from <= @size() - left, 0 <= to <= @size() - left
+  proved require 0 < left <= (from - to).abs()
+  claim @has_taken_step(old self, from, to, result)
+  claim if result is some(blocks) { 0 < blocks <= left }
+  claim @can_afford(old self, 1, leads.size - (old leads).size)
+
+  if @store.mapping.copies.get(from) != no_copy {
+    // Most of the time goes on fetching each block, to fingerprint it for the index.
+    if left > 1 { @store.prefetch(from + 1) }
+    if @clone_block(from, to, edit leads) { 1 } else { none }
+  } else if @store.mapping.copies.get(to) != no_copy {
+    @store.clear(to)
+    1
+  } else {
+    // Stretches that hold no data are passed over at once, and other empty addresses one by one.
+    copies = @store.mapping.copies
+    empty = min(copies.skip_zeros(from) - from, copies.skip_zeros(to) - to)
+    empty.clamp(1, left)
+  }
 }
 
 // Clones a block that isn't zeros. Returns false, with the destination as it was, if there's no
@@ -107,33 +111,59 @@ fn Device.clone_block(edit self, from: Int, to: Int, edit leads: List<Placement>
   }
 
   print = fingerprint.of(@store.contents(from))
-  own = @store.mapping.copies.get(from)
-  indexed = if is_crowded(@store.mapping.references[own]) {
-    @look_up(print, edit leads)
-  } else {
-    own
-  }
-
-  if not @store.share(from, to) {
-    prove @has_full_count(from)
-    hint = @store.twin_with_room(from) else indexed
-    is_placed = @place(to, copy @store.contents(from), print, no_copy, hint)
-    if is_placed { @store.join_twins(from, to) }
-    prove @has_full_count(from)
-    return is_placed
-  }
-
-  // If the index was asked and knew no copy, this is a miss, and a sample may yet lead to one.
-  id = @store.mapping.copies.get(to)
-  prove id <= @store.mapping.capacity
-  noted = Placement { address: to, fingerprint: print, id: indexed else id }
-  @index.note_write(noted, indexed else no_copy)
-  @successors.note(@copy_before(to), id)
+  indexed = @copy_for_index(from, print, edit leads)
+  if not @store.share(from, to) { return @clone_full_copy(from, to, print, indexed) }
+  @note_shared(to, print, indexed)
   true
 }
 
+// The copy that the index is to name for an address's block, or none if it was asked and knew none.
+//
 // The index names one copy for a block, and a clone has it name the source's. But if that's
 // crowded, the index is asked first, and keeps any other that it knows. Otherwise a write of a
 // template that has too many jobs for one copy would store it again, each time that a clone had
 // taken the last place in its counts.
+inline fn Device.copy_for_index(
+  edit self,
+  address: Int,
+  print: Fingerprint,
+  edit leads: List<Placement>,
+) -> CopyId? {
+  require 0 <= address < @size()
+
+  own = @store.mapping.copies.get(address)
+  if is_crowded(@store.mapping.references[own]) { @look_up(print, edit leads) } else { own }
+}
+
 fn is_crowded(references: u8) -> Bool { references > max_references / 2 }
+
+// Writes the block of an address whose count is full. It shares a twin that has room, or else the
+// index's copy, and is stored again if there's neither. Returns false if there's no room for that.
+inline fn Device.clone_full_copy(
+  edit self,
+  from: Int,
+  to: Int,
+  print: Fingerprint,
+  indexed: CopyId?,
+) -> Bool {
+  require 0 <= from < @size(), 0 <= to < @size()
+  proved require @has_full_count(from), @copy_at(to) != @copy_at(from)
+  claim @has_full_count(from)
+
+  hint = @store.twin_with_room(from) else indexed
+  if not @place(to, copy @store.contents(from), print, no_copy, hint) { return false }
+  @store.join_twins(from, to)
+  true
+}
+
+// Notes an address that has just been given the source's copy, as a write of its block would.
+inline fn Device.note_shared(edit self, address: Int, print: Fingerprint, indexed: CopyId?) {
+  require 0 <= address < @size()
+
+  // If the index knew no copy, it's told of this one. That's a miss, so a later sample may yet
+  // lead the address to another.
+  shared = @store.mapping.copies.get(address)
+  noted = Placement { address, fingerprint: print, id: indexed else shared }
+  @index.note_write(noted, is_miss: indexed is none)
+  @successors.note(@copy_before(address), shared)
+}

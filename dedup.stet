@@ -374,7 +374,7 @@ inline fn Device.place(
 
   hint = indexed else @next_in_run(address, print)
   id = @store.write(address, data, hint, equal_to) else return false
-  @index.note_write(Placement { address, fingerprint: print, id }, hint)
+  @index.note_write(Placement { address, fingerprint: print, id }, is_miss: id != hint)
   if id != hint {
     @marks.note(print, id)
     @successors.forget(id)

@@ -121,13 +121,12 @@ inline fn Index.find_recent(
   if is_usable(fingerprint, id) { id } else { none }
 }
 
-// Notes a write, and the copy that was hinted for it.
-pub inline fn Index.note_write(edit self, written: Placement, hint: CopyId) {
+// Notes a write. It's a miss if no copy was found for it, so that one is still to be sought.
+pub inline fn Index.note_write(edit self, written: Placement, is_miss: Bool) {
   proved require 0 <= written.address < Int.max_value()
   claim @misses.address_limit <= max((old @misses).address_limit, written.address + 1)
   claim @has_only_recorded(old self, 1)
 
-  is_miss = written.id != hint
   @misses.note(written, is_miss)
   if is_miss { @cache.forget_searches() }
   @record(written.fingerprint, written.id)

@@ -66,7 +66,7 @@ test "what was saved, and then what has changed, gives the same index" {
   save_to(edit restored, index, 0)
   index.start_changes()
   for n in first + 1..=first + more {
-    index.note_write(Placement { address: 0, fingerprint: print_of(n), id: u32(n) }, 0)
+    index.note_write(Placement { address: 0, fingerprint: print_of(n), id: u32(n) }, is_miss: true)
   }
 
   old_run = max(1, first + more - 20_000)

@@ -2,6 +2,35 @@
 
 part of dedup
 
+// Whether this is `start` after the first `done` blocks of a clone, with that many leads waiting.
+spec fn Device.is_partly_cloned(
+  self,
+  start: Device,
+  source: Int,
+  destination: Int,
+  count: Int,
+  done: Int,
+  leads: Int,
+) -> Bool {
+  0 <= done <= count
+    and @is_cloned(start, source, destination, done)
+    and @can_afford(start, done, leads)
+    and (if done == 0 { identical(self, start) and leads == 0 })
+    and if start.has_room_for(source, destination, count) {
+      @has_only_shared(start, source, destination, done)
+    }
+}
+
+// Whether that many blocks have been cloned since, or else none for want of room. If the first
+// block had no copy, or one that could be shared, that's all that was done with it.
+spec fn Device.has_taken_step(self, before: Device, from: Int, to: Int, blocks: Int?) -> Bool {
+  @is_cloned(before, from, to, blocks else 0)
+    and (if blocks is none { @has_full_count(from) and @has_no_room(to, @contents(from)) })
+    and if before.copy_at(from) == no_copy or before.can_share_with(from, to) {
+      blocks is not none and @has_only_pointed(before, to, before.copy_at(from))
+    }
+}
+
 // Whether one address's copy has room for another address, or has it already.
 spec fn Device.can_share_with(self, from: Int, to: Int) -> Bool {
   not @has_full_count(from) or @copy_at(to) == @copy_at(from)
@@ -36,6 +65,10 @@ spec fn Device.has_only_shared(
 }
 
 // Whether the work since leaves enough, of what that many blocks may cost, to follow the leads.
+//
+// Following a lead takes a comparison, and adds an entry to the history. A block adds one entry of
+// its own, and can find a lead for each of the last 1,024 writes, which makes 1,025 entries. A page
+// is written at most once in 16 entries, so that's the 65 page writes of `has_worked_for`.
 spec fn Device.can_afford(self, before: Device, blocks: Int, leads: Int) -> Bool {
   now = @work()
   was = before.work()
@@ -60,6 +93,39 @@ proof fn added_addresses_only_rise(
 
   if fewer < more {
     added_addresses_only_rise(device, id, source, destination, fewer, more - 1)
+  }
+}
+
+// If the source's copies had room for the whole clone, they have it for each step.
+proof fn cloning_goes_on(
+  start: Device,
+  before: Device,
+  now: Device,
+  source: Int,
+  destination: Int,
+  count: Int,
+  done: Int,
+  step: Int?,
+) {
+  require 0 <= done < count <= (source - destination).abs()
+  require 0 <= source <= start.size() - count, 0 <= destination <= start.size() - count
+  require now.has_taken_step(before, source + done, destination + done, step)
+  require if step is some(blocks) { blocks > 0 }
+  require if start.has_room_for(source, destination, count) {
+    before.has_only_shared(start, source, destination, done)
+  }
+
+  claim if start.has_room_for(source, destination, count) {
+    step is some(blocks) and now.has_only_shared(start, source, destination, done + blocks)
+  }
+
+  if start.has_room_for(source, destination, count) {
+    from = source + done
+    added_addresses_only_rise(start, before.copy_at(from), source, destination, done + 1, count)
+    prove before.copy_at(from) == no_copy or before.can_share_with(from, destination + done)
+    if step is some(blocks) {
+      sharing_goes_on(start, before, now, source, destination, done, done + blocks)
+    }
   }
 }
 
