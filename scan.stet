@@ -25,8 +25,8 @@ pub data Scan {
   equal_to: [CopyId; max_blocks],  // The block's guess if all their bytes are equal, or no_copy.
 }
 
-// How many of that many blocks to take next. The groups are even, since a small one is slow.
-pub fn group_size(blocks: Size) -> Size {
+// How many of that many blocks to take next. The batches are even, since a small one is slow.
+pub fn batch_size(blocks: Size) -> Size {
   require blocks > 0
   claim 0 < result <= min(blocks, max_blocks)
 

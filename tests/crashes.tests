@@ -47,7 +47,7 @@ fn has_second(kept: KeptDevice) -> Bool {
   holds(kept.device, 0, gap + run(count + 1, count) + gap) and used(kept.device) == (count, count)
 }
 
-// The first is the ticket's device. The others are quicker, and the last starts a new log.
+// The first has the default index. The others are quicker, and the last starts a new log.
 fn each_replaced() -> KeptDevice {
   (count, index_bytes, fills) =
     each((1000, dedup.default_index_bytes, 1), (4, min_index_bytes, 1), (100, min_index_bytes, 2))

@@ -50,7 +50,7 @@ fn Pair.clone(edit self, source: Int, destination: Int, count: Int) {
   @allowed_bytes += 3 * cloned * block_size
 }
 
-// The limits are the ticket's and README.md's.
+// The limits are README.md's, on what flushes write and on the folder's size.
 fn Pair.flush(edit self) {
   @kept.flush()
   @flushed = @plain

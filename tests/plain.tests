@@ -1,6 +1,6 @@
-// The device as it was before it was tuned, written as plainly as it can be. It makes the same
-// choices as the real one, so the two have to agree on their use and work as well as their bytes.
-// It shares no code with the real one.
+// A model of the whole device, written as plainly as it can be. It makes the same choices as the
+// real one, so the two have to agree on their use and work as well as their bytes. It shares no
+// code with the real one.
 
 import dedup { Error, Usage, Work }
 import random
