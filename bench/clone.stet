@@ -1,31 +1,12 @@
 // Checks clones at full size, and times a clone of 1 GiB beside reading and writing it.
 
 import dedup { Device, block_size, min_index_bytes }
-import random
-import ../test/support/builds { Wrong, check_build, equal_files, max_call, one_job, write_build }
+import ../test/support/builds { check_build, max_call, run, write_in_order }
+import ../test/support/checks { Wrong, check_use }
+import ../test/support/timing { elapsed }
 
 const template_blocks = 1 << 18
 const rounds = 5
-
-fn numbers(first: Int, count: Int) -> List<Int> { List.filled_by(count, i => first + i) }
-
-fn write_in_order(edit device: Device, address: Int, first: Int, count: Int) {
-  var rng = random.new(1)
-  write_build(edit device, address, numbers(first, count), equal_files(1, count), one_job, edit rng)
-}
-
-fn elapsed<E>(f: fn() fails E) -> Duration fails E {
-  start = Clock.monotonic()
-  f()
-  Clock.monotonic() - start
-}
-
-fn check_use(device: Device, logical: Int, physical: Int) {
-  usage = device.usage()
-  if usage.logical_used != logical or usage.physical_used != physical {
-    fail Wrong { what: "the use isn't {logical} and {physical}, in {usage}" }
-  }
-}
 
 fn check_forgotten_template() {
   var device = Device(1 << 20, 1 << 19, min_index_bytes)
@@ -33,7 +14,7 @@ fn check_forgotten_template() {
   write_in_order(edit device, 100_000, 20_001, 400_000)
   device.clone(0, 600_000, 20_000)
   check_use(device, 440_000, 420_000)
-  check_build(device, 600_000, numbers(1, 20_000))
+  check_build(device, 600_000, run(1, 20_000))
 }
 
 fn check_empty_stretches() {
@@ -48,7 +29,7 @@ fn check_empty_stretches() {
   }
 
   check_use(device, 2000, 1000)
-  check_build(device, half, numbers(1, 1000))
+  check_build(device, half, run(1, 1000))
   check_build(device, 2 * half - 1, [0])
 }
 
@@ -66,7 +47,7 @@ fn time_template() {
   for _ in 0..rounds {
     cloning = elapsed(() => device.clone(0, template_blocks, template_blocks))
     check_use(device, 2 * template_blocks, template_blocks)
-    check_build(device, template_blocks, numbers(1, template_blocks))
+    check_build(device, template_blocks, run(1, template_blocks))
     device.discard(template_blocks, template_blocks)
 
     copying = elapsed(() => read_and_write(edit device, template_blocks))

@@ -7,16 +7,11 @@ import io
 import random
 import ../test/support/builds { Blocks }
 import ../test/support/folders { let_go }
+import ../test/support/timing { elapsed }
 
 const count = 1 << 18
 const addresses = 1 << 28
 const rounds = 7
-
-fn elapsed<E>(f: fn() fails E) -> Duration fails E {
-  start = Clock.monotonic()
-  f()
-  Clock.monotonic() - start
-}
 
 // Writes blocks that are numbered from `first` on, one at a time.
 fn write_at(edit device: any Blocks, places: [Int], first: Int) {

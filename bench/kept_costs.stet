@@ -4,7 +4,10 @@ import dedup { IndexSize, KeptDevice, default_index_bytes, min_index_bytes }
 import grants
 import io
 import random
-import ../test/support/builds { Jobs, Wrong, check_build, equal_files, one_job, write_build }
+import ../test/support/builds {
+  Jobs, check_build, equal_files, one_job, run, write_build, write_in_order,
+}
+import ../test/support/checks { Wrong, check_use }
 import ../test/support/folders { folder_bytes, reopen }
 
 const mebibyte = 1 << 20
@@ -12,13 +15,6 @@ const build_blocks = 1 << 18
 
 fn create(path: Path, index_bytes: IndexSize) -> KeptDevice {
   KeptDevice.create(grants.writable(path), 4 * build_blocks, 2 * build_blocks, index_bytes)
-}
-
-fn numbers(first: Int, count: Int) -> List<Int> { List.filled_by(count, i => first + i) }
-
-fn write_in_order(edit kept: KeptDevice, address: Int, first: Int, count: Int) {
-  var rng = random.new(1)
-  write_build(edit kept, address, numbers(first, count), equal_files(1, count), one_job, edit rng)
 }
 
 fn check_at_most(what: Str, amount: Int, most: Int) {
@@ -47,7 +43,7 @@ fn check_old_run(path: Path) {
 // The jobs are each index's most, by README.md.
 fn check_jobs(path: Path, index_bytes: IndexSize, first_jobs: Jobs, jobs: Jobs) {
   var kept = create(path, index_bytes), rng = random.new(1)
-  build = numbers(1, jobs.count * 4096)
+  build = run(1, jobs.count * 4096)
   files = equal_files(jobs.count, 4096)
   write_build(edit kept, 0, build, files, first_jobs, edit rng)
   kept.flush()
@@ -73,7 +69,7 @@ fn check_small_flushes(path: Path) {
   }
 
   check_at_most("what 100 flushes wrote", bytes_written() - before, 40 * mebibyte)
-  check_build(reopen(kept, path).device, 0, numbers(1, build_blocks + 100))
+  check_build(reopen(kept, path).device, 0, run(1, build_blocks + 100))
 }
 
 fn check_refills(path: Path) {
@@ -87,7 +83,7 @@ fn check_refills(path: Path) {
 
   changed = 50 * 20_000 * dedup.block_size + 51 * min_index_bytes
   check_at_most("what the refills wrote", bytes_written() - before, 3 * changed)
-  check_build(reopen(kept, path).device, 0, numbers(1 + 49 * 20_000, 20_000))
+  check_build(reopen(kept, path).device, 0, run(1 + 49 * 20_000, 20_000))
 }
 
 fn check_clone(path: Path) {
@@ -103,12 +99,9 @@ fn check_clone(path: Path) {
   kept.flush()
   check_at_most("what the clone's flush wrote", bytes_written() - before, 16 * mebibyte)
   kept = reopen(kept, path)
-  check_build(kept.device, 0, numbers(1, build_blocks))
-  check_build(kept.device, build_blocks, numbers(1, build_blocks))
-  usage = kept.usage()
-  if usage.logical_used != 2 * build_blocks or usage.physical_used != build_blocks {
-    fail Wrong { what: "the use after a clone" }
-  }
+  check_build(kept.device, 0, run(1, build_blocks))
+  check_build(kept.device, build_blocks, run(1, build_blocks))
+  check_use(kept.device, 2 * build_blocks, build_blocks)
 }
 
 fn main() {

@@ -5,6 +5,7 @@ import dedup { Device, IndexSize, KeptDevice, block_size, default_index_bytes }
 import grants
 import io
 import ../test/support/builds { Blocks }
+import ../test/support/checks { Wrong }
 import ../test/support/folders { reopen }
 
 const gibibyte = 1 << 18
@@ -17,8 +18,6 @@ const usual = Setup { index_bytes: default_index_bytes, old_blocks: 1 << 18 }
 
 // Other blocks are written over each other at this many addresses, so they take little memory.
 const scratch_blocks = 1024
-
-data Wrong { what: Text }
 
 fn write_numbered(edit device: any Blocks, address: Int, number: Int) {
   var data = [u8(7); block_size]

@@ -5,6 +5,7 @@ import clock { Timer }
 import dedup { KeptDevice, block_size, min_index_bytes }
 import grants
 import system { Stdout }
+import ../test/support/builds { filled }
 
 const blocks = 200
 
@@ -12,8 +13,6 @@ fn say(line: Str) {
   Console.print(line)
   _ = Stdout.flush()
 }
-
-fn filled(bytes: [u8]) -> List<u8> { bytes.flat_map(byte => List.filled(block_size, byte)) }
 
 // Flushes twice, and then keeps the folder for a minute, unless it's killed.
 fn hold(path: Path) {

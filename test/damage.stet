@@ -1,12 +1,11 @@
 // Changes each byte of each of a folder's files in turn, cuts each to every length, and removes
 // each.
 
-import dedup { KeptDevice, block_size }
+import dedup { KeptDevice }
 import grants
 import io
-import ./support/builds { Wrong }
-
-fn filled(bytes: [u8]) -> List<u8> { bytes.flat_map(byte => List.filled(block_size, byte)) }
+import ./support/builds { filled }
+import ./support/checks { Wrong }
 
 fn make_folder(path: Path) {
   var kept = KeptDevice.create(grants.writable(path), 1000, 100)

@@ -2,13 +2,14 @@
 
 import dedup { Device, default_index_bytes }
 import random
-import ./support/builds { Jobs, Wrong, check_build, equal_files, one_job, write_build }
+import ./support/builds { Jobs, check_build, equal_files, one_job, run, write_build }
+import ./support/checks { Wrong, check_use }
 
 const build_blocks = 1 << 18
 
 fn check_rewrite(index_bytes: dedup.IndexSize, file_blocks: Int, jobs: Jobs, most_copies: Int) {
   var device = Device(4 * build_blocks, 2 * build_blocks, index_bytes), rng = random.new(1)
-  numbers = List.filled_by(build_blocks, i => i + 1)
+  numbers = run(1, build_blocks)
   files = equal_files(build_blocks / file_blocks, file_blocks)
   write_build(edit device, 0, numbers, files, one_job, edit rng)
   write_build(edit device, build_blocks, numbers, files, jobs, edit rng)
@@ -22,9 +23,7 @@ fn check_rewrite(index_bytes: dedup.IndexSize, file_blocks: Int, jobs: Jobs, mos
 
   device.discard(0, build_blocks)
   check_build(device, build_blocks, numbers)
-  if device.usage().logical_used != build_blocks or device.usage().physical_used != build_blocks {
-    fail Wrong { what: "the use after the first build is discarded" }
-  }
+  check_use(device, build_blocks, build_blocks)
 }
 
 fn main() {

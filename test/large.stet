@@ -3,12 +3,11 @@
 // ring.
 
 import dedup { Device, block_size }
+import ./support/checks { Wrong }
 
 const build_blocks = 1 << 18
 const builds = 8
 const index_bytes = 1 << 20
-
-data Wrong { what: Text }
 
 // Build n changes the blocks whose position leaves a remainder of n when it's divided by 100.
 fn make_block(edit data: [u8], build: Int, position: Int) {

@@ -2,7 +2,8 @@
 
 import dedup { Device, IndexSize, default_index_bytes, min_index_bytes }
 import random
-import ./support/builds { File, Jobs, Wrong, equal_files, one_job, write_build }
+import ./support/builds { File, Jobs, equal_files, one_job, run, write_build }
+import ./support/checks { Wrong }
 
 // Writes a build, and fails if over that many thousandths of it take new space.
 fn check_shared(
@@ -26,19 +27,12 @@ fn check_served(index_bytes: IndexSize, jobs: Jobs) {
   size = jobs.count * 4096
   files = equal_files(jobs.count, 4096)
   var device = Device(3 * size, 3 * size, index_bytes), rng = random.new(1)
-  var numbers = List.filled_by(size, i => 100 + i)
+  var numbers = run(100, size)
   builds.add_common_blocks(edit numbers, edit rng)
   write_build(edit device, 0, numbers, files, one_job, edit rng)
 
   // These push the build out of the recent table.
-  write_build(
-    edit device,
-    size,
-    List.filled_by(size, i => 100 + size + i),
-    files,
-    one_job,
-    edit rng,
-  )
+  write_build(edit device, size, run(100 + size, size), files, one_job, edit rng)
   check_shared(edit device, 2 * size, numbers, files, jobs, 10)
 }
 
@@ -53,7 +47,7 @@ fn check_mixed_sizes() {
   }
 
   var device = Device(3 * size, 2 * size)
-  numbers = List.filled_by(size, i => i + 1)
+  numbers = run(1, size)
   jobs = Jobs { count: 64, call: none }
   write_build(edit device, 0, numbers, files, one_job, edit rng)
   check_shared(edit device, size, numbers, files, jobs, 5)

@@ -1,11 +1,10 @@
-// Builds that several jobs write at once, for the scripts in test/.
+// Blocks, and builds that several jobs write at once, for the scripts and benchmarks.
 
 import dedup { Device, KeptDevice, block_size }
 import random
+import ./checks { Wrong }
 
 pub const max_call = 32
-
-pub data Wrong { what: Text }
 
 // Either kind of device.
 pub trait Blocks: Any {
@@ -48,6 +47,11 @@ pub fn add_common_blocks(edit numbers: [Int], edit rng: random.Rng) {
   }
 }
 
+// A block for each byte, which is all that it holds.
+pub fn filled(bytes: [u8]) -> List<u8> { bytes.flat_map(byte => List.filled(block_size, byte)) }
+
+pub fn run(first: Int, count: Int) -> List<Int> { List.filled_by(count, i => first + i) }
+
 // A block is different for each number, and is all zeros for 0.
 fn number_blocks(edit blocks: [u8], numbers: [Int]) {
   for i, number in numbers { blocks.store_le64(i * block_size, u64(number)) }
@@ -85,6 +89,12 @@ pub fn write_build(
   }
 
   check_build(device.view(), base, numbers)
+}
+
+// Has one job write the blocks that are numbered from `first` on.
+pub fn write_in_order(edit device: any Blocks, address: Int, first: Int, count: Int) {
+  var rng = random.new(1)
+  write_build(edit device, address, run(first, count), equal_files(1, count), one_job, edit rng)
 }
 
 pub fn check_build(device: Device, base: Int, numbers: [Int]) {
