@@ -355,14 +355,14 @@ For a `KeptDevice`:
 That duplicates are found is only tested: a device that shared nothing would meet all the claims on
 `write`. tests/old_runs.tests has old runs. tests/whole_runs.tests draws files that are written
 again in any order, at any age, by several writers, or after their pieces were in temporary files.
-test/jobs.stet has 64 jobs write an old build again, and bench/long_runs.stet, which a script runs,
+test/jobs.stet has 64 jobs write an old build again, and test/optimized/long_runs.stet, which a script runs,
 draws the jobs, their calls and their turns. test/served.stet has the jobs that each index serves,
-and the build of mixed sizes. bench/reach.stet has how far back runs are found. The other speeds and
+and the build of mixed sizes. test/optimized/reach.stet has how far back runs are found. The other speeds and
 shares of misses above were measured, and no test holds them. The 1% is for a whole build: which
 blocks are samples depends on their bytes, so a single run can lose more.
 
 tests/clone.tests has what's only tested of a clone: that the index notes it, and that a template
-with too many clones for one copy shares a second. bench/clone.stet, which a script runs, clones a
+with too many clones for one copy shares a second. test/optimized/clone.stet, which a script runs, clones a
 template that the index has forgotten, clones 1 GiB, and holds empty stretches to their time.
 **The limit on a template's copies is only tested.** tests/many_clones.tests draws the lives of
 templates with hundreds of clones, and test/templates.stet has some at full size.
@@ -374,7 +374,7 @@ fingerprints as hashing one block does, and that the map frees its empty stretch
 flushes cost. tests/crashes.tests has a kill, a power cut or a failure at each step of a create and
 a flush, on a simulated disk. test/processes.sh kills real processes, and test/damage.stet changes
 every byte of a folder. tests/kept_as_plain.tests holds a reopened device to the plain version's
-bytes, use and work. bench/kept_costs.stet and bench/reach.stet, which scripts run, have old runs
+bytes, use and work. test/optimized/kept_costs.stet and test/optimized/reach.stet, which scripts run, have old runs
 and costs at full size.
 
 Backups are only tested too. tests/linked_folders.tests draws what's done in hard-linked folders,
