@@ -1,8 +1,10 @@
-// Blocks and devices for the tests.
+// Blocks, pages and devices for the tests.
 
 import grants { fake_folder }
 import random
 import ./dedup { Device, KeptDevice, block_size }
+import ./mapping { CopyId }
+import ./page { Page }
 import ./tests/plain { fingerprint }
 
 // A block that's different for each number, and is all zeros for 0.
@@ -23,6 +25,12 @@ pub fn colliding(variant: u32) -> [u8; block_size] {
 
 // Whether the index keeps the numbered block as a sample.
 pub fn is_sample(number: Int) -> Bool { fingerprint(numbered(number)) % 32 == 0 }
+
+pub fn page_with(print: u64, id: CopyId) -> Page {
+  var made = Page()
+  expect made.add(print, id)
+  made
+}
 
 pub fn blocks(numbers: [Int]) -> List<u8> {
   var data = List<u8>()

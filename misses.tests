@@ -1,8 +1,4 @@
-fn page_with(fingerprint: Fingerprint, id: CopyId) -> Page {
-  var made = Page()
-  expect made.add(fingerprint, id)
-  made
-}
+import ./helpers { page_with }
 
 test "a miss becomes a lead once, and only to another copy" {
   var misses = Misses(), leads = List<Placement>()

@@ -1,8 +1,4 @@
-fn page_with(fingerprint: Fingerprint, id: CopyId) -> Page {
-  var made = Page()
-  expect made.add(fingerprint, id)
-  made
-}
+import ./helpers { page_with }
 
 test "of the pages with a usable copy, the one that was used last answers" {
   var cache = PageCache(3)

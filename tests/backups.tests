@@ -1,11 +1,11 @@
 // Folders that are copied, with hard links or without.
 
 import dedup { KeptDevice }
-import file_details
 import grants
 import io
 import system { FakeDisk }
 import ../helpers { blocks, holds, used }
+import ./fake_files { link_folder, log_in, remove_files }
 
 with Fs, Disk, FileInfo, FileControl = FakeDisk.new()
 
@@ -23,22 +23,10 @@ fn write_and_flush(folder: Str, address: Int, numbers: [Int]) {
   kept.flush()
 }
 
-// This is `cp -al`.
-fn link_folder(from: Str, to: Str) {
-  io.make_folders("./{to}")
-  for name in io.list_names("./{from}") {
-    file_details.make_hard_link("./{from}/{name}", "./{to}/{name}")
-  }
-}
-
 // This is `cp from/* to/`.
 fn copy_files(from: Str, to: Str) {
   io.make_folders("./{to}")
   for name in io.list_names("./{from}") { io.save("./{to}/{name}", io.read("./{from}/{name}")) }
-}
-
-fn remove_files(folder: Str) {
-  for name in io.list_names("./{folder}") { io.remove("./{folder}/{name}") }
 }
 
 fn expect_refusal(folder: Str) {
@@ -115,8 +103,7 @@ test "a backup that's copied over an open device fails its flushes, until it's t
   var kept = open("a")
   kept.write(0, blocks([3]))
   kept.flush()
-  log = io.list_names("./backup").first_where(name => name.starts_with("dedup-log-"))
-    else panic("there's a log")
+  log = log_in(io.list_names("./backup"))
   io.save("./a/{log}", io.read("./backup/{log}"))
 
   before = copy Fs.files

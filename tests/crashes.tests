@@ -4,6 +4,7 @@ import dedup { KeptDevice, min_index_bytes }
 import grants { fake_folder }
 import system { FakeDisk }
 import ../helpers { blocks, holds, let_go, reopen, run, used }
+import ./fake_files { is_log }
 
 with Fs, Disk, FileInfo, FileControl = FakeDisk.new()
 
@@ -137,7 +138,7 @@ test "a kill at any step of a flush, even one whose sync failed, doesn't harm th
     next.discard(0, 200)
     next.write(7, blocks([9999]))
     Disk.power_loss_after = each(-1, 1, 2, 3)
-    has_two_logs = Fs.files.keys().count(name => name.starts_with("dedup-log-")) == 2
+    has_two_logs = Fs.files.keys().count(name => is_log(name)) == 2
     is_saved = try_flush(edit next)
 
     // The old log's removal mustn't reach the disk before the new one's name does.

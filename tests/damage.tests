@@ -4,6 +4,7 @@ import dedup { KeptDevice, min_index_bytes }
 import grants { fake_folder }
 import system { FakeDisk }
 import ../helpers { blocks, holds, let_go, reopen, run, used }
+import ./fake_files { log_in }
 
 with Fs, Disk, FileInfo, FileControl = FakeDisk.new()
 
@@ -19,10 +20,6 @@ fn make_folder(last_block: Int) -> Files {
   kept.discard(0, 1)
   kept.flush()
   earlier
-}
-
-fn log_in(files: Files) -> Text {
-  files.keys().first_where(name => name.starts_with("dedup-log-")) else panic("there's a log")
 }
 
 // Returns whether it was refused, and checks that no file was changed either way.
@@ -46,7 +43,7 @@ type Bits = u8 where it != 0
 
 test "a changed byte is refused, or does no harm" (is_log: Bool, offset: Offset, bits: Bits) {
   _ = make_folder(3)
-  name = if is_log { log_in(Fs.files) } else { "dedup-device" }
+  name = if is_log { log_in(Fs.files.keys()) } else { "dedup-device" }
   at = offset % Fs.files[name].size
   Fs.files[name][at] ^= bits
   _ = open_last_flush_or_refuse()
@@ -54,25 +51,25 @@ test "a changed byte is refused, or does no harm" (is_log: Bool, offset: Offset,
 
 test "a log that's cut short is refused, even where an earlier flush ended" {
   earlier = make_folder(3)
-  name = log_in(Fs.files)
-  size = each(0, 1, earlier[log_in(earlier)].size, Fs.files[name].size - 1)
+  name = log_in(Fs.files.keys())
+  size = each(0, 1, earlier[log_in(earlier.keys())].size, Fs.files[name].size - 1)
   Fs.files[name].truncate(size)
   expect open_last_flush_or_refuse()
 }
 
 test "a folder is refused if either file is removed" {
   _ = make_folder(3)
-  name = each(log_in(Fs.files), Text("dedup-device"))
+  name = each(log_in(Fs.files.keys()), Text("dedup-device"))
   _ = Fs.files.swap_remove(name)
   expect open_last_flush_or_refuse()
 }
 
 test "a log is refused if its blocks change places, or another device's takes its place" {
   _ = make_folder(4)
-  other = copy Fs.files[log_in(Fs.files)]
+  other = copy Fs.files[log_in(Fs.files.keys())]
   Fs.files.clear()
   _ = make_folder(3)
-  name = log_in(Fs.files)
+  name = log_in(Fs.files.keys())
   expect other.size == Fs.files[name].size
   if each(false, true) { Fs.files[name] = other } else { Fs.files[name].rotate_left(4096) }
   expect open_last_flush_or_refuse()
@@ -80,7 +77,7 @@ test "a log is refused if its blocks change places, or another device's takes it
 
 test "bytes after the last flush do no harm, but its log as it was earlier is refused beside it" {
   earlier = make_folder(3)
-  Fs.files[log_in(Fs.files)].extend(blocks([7]))
+  Fs.files[log_in(Fs.files.keys())].extend(blocks([7]))
   expect not open_last_flush_or_refuse()
   for name, contents in earlier { Fs.files[name] = contents }
   expect open_last_flush_or_refuse()
@@ -95,7 +92,7 @@ test "removing a new log doesn't bring back the one that it replaced" {
 
   let_go(kept)
   Disk.restart(0)
-  _ = Fs.files.swap_remove(log_in(Fs.files))
+  _ = Fs.files.swap_remove(log_in(Fs.files.keys()))
   expect KeptDevice.open(fake_folder()) fails :damaged
 }
 
@@ -104,7 +101,7 @@ test "a flush doesn't notice a byte that's changed while the device is open, but
   kept.write(0, blocks([1, 2]))
   kept.flush()
   kept = reopen(kept)
-  name = log_in(Fs.files)
+  name = log_in(Fs.files.keys())
   Fs.files[name][100] ^= 1
 
   kept.write(1, blocks([3]))

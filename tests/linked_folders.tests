@@ -2,12 +2,12 @@
 // folder opens as after every step.
 
 import dedup { FolderError, KeptDevice, block_size, min_index_bytes }
-import file_details
 import grants
 import io
 import random
 import system { FakeDisk }
 import ../helpers { blocks, run }
+import ./fake_files { link_folder, remove_files }
 
 with Fs, Disk, FileInfo, FileControl = FakeDisk.new()
 
@@ -31,19 +31,6 @@ fn outcomes() -> List<Outcome> {
     List.filled_by(folders, folder => {
       bytes_of(KeptDevice.open(files(folder))) catch FolderError(e) { Outcome.refused(e) }
     })
-  }
-}
-
-// Replaces a folder with links to another's files. If the lock's file is copied instead, nothing
-// keeps both devices from being open at once.
-fn link(from: Int, to: Int, is_lock_copied: Bool) {
-  for name in io.list_names("./{to}") { io.remove("./{to}/{name}") }
-  for name in io.list_names("./{from}") {
-    if is_lock_copied and name == "dedup-device" {
-      io.save("./{to}/{name}", io.read("./{from}/{name}"))
-    } else {
-      file_details.make_hard_link("./{from}/{name}", "./{to}/{name}")
-    }
   }
 }
 
@@ -74,7 +61,8 @@ test "nothing that's done with one folder's device changes what another folder o
       0 => {
         from = (folder + 1 + rng.below(folders - 1)) % folders
         held[folder] = none
-        link(from, folder, rng.below(3) == 0)
+        remove_files("{folder}")
+        link_folder("{from}", "{folder}", is_lock_copied: rng.below(3) == 0)
         expected = before[from]
       }
       1..=3 => {

@@ -6,6 +6,7 @@ import io
 import random
 import system { FakeDisk }
 import ../helpers { blocks, holds, run }
+import ./fake_files { is_log, log_in }
 
 with Fs, Disk, FileInfo, FileControl = FakeDisk.new()
 
@@ -20,10 +21,8 @@ data Flushed {
   beside: Text?,  // The log that was still there when this one was written, if it was a new file.
 }
 
-fn is_log(name: Str) -> Bool { name.starts_with("dedup-log-") }
-
 fn last_flush(numbers: [Int], capacity: Int, before: Flushed?) -> Flushed {
-  name = Fs.files.keys().first_where(each => is_log(each)) else panic("there's a log")
+  name = log_in(Fs.files.keys())
   log = copy Fs.files[name]
   var beside: Text? = none
   if before is some(earlier) and not log.starts_with(earlier.log) { beside = earlier.name }
