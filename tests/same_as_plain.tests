@@ -1,78 +1,30 @@
-// Makes the same calls on the device and on its plain version, and compares all that they answer.
+// Holds a Device to the plain version's bytes, use and work.
 
-import dedup { Device, Error, Overlap, block_size, min_index_bytes }
+import dedup { Capacity, Device, IndexSize, min_index_bytes }
 import random
 import ../helpers { blocks, run }
+import ./pair { Address, Call, Pair }
 import ./plain { PlainDevice }
 
-type Pair { device: Device, plain: PlainDevice }
-
-fn Pair.new(size: Size, capacity: dedup.Capacity, index_bytes: dedup.IndexSize) -> Pair {
+fn new_pair(size: Size, capacity: Capacity, index_bytes: IndexSize) -> Pair<Device> {
   Pair {
     device: Device(size, capacity, index_bytes),
     plain: PlainDevice(size, capacity, index_bytes),
   }
 }
 
-fn Pair.write(edit self, address: Int, data: [u8]) {
-  var written = data.size / block_size, expected = written
-  @device.write(address, data) catch :no_space(n) { written = n }
-  @plain.write(address, data) catch :no_space(n) { expected = n }
-  expect written == expected and @device.work() == @plain.work
-}
-
-fn Pair.discard(edit self, address: Int, count: Int) {
-  @device.discard(address, count)
-  @plain.discard(address, count)
-}
-
-fn Pair.clone(edit self, source: Int, destination: Int, count: Int) {
-  if run(source, count).any(address => destination <= address < destination + count) {
-    expect @device.clone(source, destination, count) fails Overlap {}
-    return
-  }
-
-  var cloned = count, expected = count
-  @device.clone(source, destination, count) catch Error.no_space(n) { cloned = n }
-  @plain.clone(source, destination, count) catch :no_space(n) { expected = n }
-  expect cloned == expected and @device.work() == @plain.work
-}
-
-fn Pair.compare(self, address: Int, count: Int) {
-  var buffer = List.filled(count * block_size, u8(0xff))
-  @device.read(address, edit buffer)
-  expect buffer == @plain.read(address, count)
-  expect @device.usage() == @plain.usage()
-}
-
-type Address = Int where 0 <= it < 24
-type Number = Int where 0 <= it < 12
-
-type Step =
-  | write(Address, List<Number>)
-  | write_run(Address, Number, Address)
-  | discard(Address, Address)
-  | clone(Address, Address, Number)
-
 // The storage is so small that a call often frees, reuses or overwrites a copy that it needs later.
-test "any steps on a small device" (capacity: Address, steps: List<Step>) {
-  var pair = Pair(48, capacity, min_index_bytes)
-  for step in steps {
-    match step {
-      :write(address, numbers) => pair.write(address, blocks(numbers.first_items(24)))
-      :write_run(address, first, count) => pair.write(address, blocks(run(first, count)))
-      :discard(address, count) => pair.discard(address, count)
-      :clone(source, destination, count) => pair.clone(source, destination, count)
-    }
-
-    pair.compare(0, 48)
-  }
+test "any steps on a small device" (capacity: Address, calls: List<Call>) {
+  var pair = new_pair(48, capacity, min_index_bytes)
+  for call in calls { pair.make(call, kinds: 12) }
 }
 
 test "runs that are copied, shifted over themselves, mixed with zeros and discarded" {
   set_time_limit(120s)
   size = 14_000
-  var pair = Pair(size, each(3000, 12_000), min_index_bytes), rng = random.new(7), next_number = 10
+  var pair = new_pair(size, each(3000, 12_000), min_index_bytes)
+  var rng = random.new(7)
+  var next_number = 10
   for _ in 0..250 {
     count = 1 + rng.below(300)
     address = rng.below(size - count)
@@ -97,7 +49,7 @@ test "runs that are copied, shifted over themselves, mixed with zeros and discar
 test "clones among old runs, full counts and full storage" {
   set_time_limit(120s)
   size = 14_000
-  var pair = Pair(size, each(300, 3000, 12_000), min_index_bytes), rng = random.new(each(1, 2))
+  var pair = new_pair(size, each(300, 3000, 12_000), min_index_bytes), rng = random.new(each(1, 2))
   for step in 0..300 {
     count = 1 + rng.below(400)
     address = rng.below(size - count)
@@ -128,7 +80,7 @@ test "a build server's day" {
     offset += size
   }
 
-  var pair = Pair(5 * build_blocks, 2 * build_blocks, min_index_bytes)
+  var pair = new_pair(5 * build_blocks, 2 * build_blocks, min_index_bytes)
   for build in 0..5 {
     base = build * build_blocks
     if build >= 2 { pair.discard(base - 2 * build_blocks, build_blocks) }
@@ -163,5 +115,5 @@ test "a build server's day" {
 }
 
 test "the index is the same size, on each side of the default" {
-  Pair(1, 1, each(1 << 20, (4 << 20) - 1, 4 << 20, 5 << 20)).compare(0, 1)
+  new_pair(1, 1, each(1 << 20, (4 << 20) - 1, 4 << 20, 5 << 20)).compare(0, 1)
 }
