@@ -49,7 +49,7 @@ pub fn Device.clone(edit self, source: Int, destination: Int, count: Int) fails 
 
   var done: Size = 0, leads = List<Placement>()
   while done < count {
-    invariant @is_partly_cloned(old self, source, destination, count, done, leads.size)
+    invariant @is_partly_cloned(old self, source, destination, count, min(done, count), leads.size)
 
     spec before = self
     step = @clone_next(source + done, destination + done, count - done, edit leads)
@@ -66,7 +66,7 @@ pub fn Device.clone(edit self, source: Int, destination: Int, count: Int) fails 
 }
 
 // Clones the first of the blocks that are left, or passes over a stretch that's empty in both
-// ranges. Returns how many blocks that was, or none if there's no room.
+// ranges, which may go on past their ends. Returns how far it went, or none if there's no room.
 inline fn Device.clone_next(
   edit self,
   from: Int,
@@ -76,8 +76,8 @@ inline fn Device.clone_next(
 ) -> Size? {
   require 0 <= from <= @size() - left, 0 <= to <= @size() - left
   proved require 0 < left <= (from - to).abs()
-  claim @has_taken_step(old self, from, to, result)
-  claim if result is some(blocks) { 0 < blocks <= left }
+  claim @has_taken_step(old self, from, to, left, result)
+  claim if result is some(blocks) { 0 < blocks <= @size() - from }
   claim @can_afford(old self, 1, leads.size - (old leads).size)
 
   if @store.mapping.copies.get(from) != no_copy {
@@ -90,8 +90,7 @@ inline fn Device.clone_next(
   } else {
     // Stretches that hold no data are passed over at once, and other empty addresses one by one.
     copies = @store.mapping.copies
-    empty = min(copies.skip_zeros(from) - from, copies.skip_zeros(to) - to)
-    empty.clamp(1, left)
+    max(1, min(copies.skip_zeros(from) - from, copies.skip_zeros(to) - to))
   }
 }
 

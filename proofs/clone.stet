@@ -23,8 +23,15 @@ spec fn Device.is_partly_cloned(
 
 // Whether that many blocks have been cloned since, or else none for want of room. If the first
 // block had no copy, or one that could be shared, that's all that was done with it.
-spec fn Device.has_taken_step(self, before: Device, from: Int, to: Int, blocks: Int?) -> Bool {
-  @is_cloned(before, from, to, blocks else 0)
+spec fn Device.has_taken_step(
+  self,
+  before: Device,
+  from: Int,
+  to: Int,
+  left: Int,
+  blocks: Int?,
+) -> Bool {
+  @is_cloned(before, from, to, min(blocks else 0, left))
     and (if blocks is none { @has_full_count(from) and @has_no_room(to, @contents(from)) })
     and if before.copy_at(from) == no_copy or before.can_share_with(from, to) {
       blocks is not none and @has_only_pointed(before, to, before.copy_at(from))
@@ -109,14 +116,15 @@ proof fn cloning_goes_on(
 ) {
   require 0 <= done < count <= (source - destination).abs()
   require 0 <= source <= start.size() - count, 0 <= destination <= start.size() - count
-  require now.has_taken_step(before, source + done, destination + done, step)
+  require now.has_taken_step(before, source + done, destination + done, count - done, step)
   require if step is some(blocks) { blocks > 0 }
   require if start.has_room_for(source, destination, count) {
     before.has_only_shared(start, source, destination, done)
   }
 
   claim if start.has_room_for(source, destination, count) {
-    step is some(blocks) and now.has_only_shared(start, source, destination, done + blocks)
+    step is some(blocks)
+      and now.has_only_shared(start, source, destination, min(done + blocks, count))
   }
 
   if start.has_room_for(source, destination, count) {
@@ -124,7 +132,7 @@ proof fn cloning_goes_on(
     added_addresses_only_rise(start, before.copy_at(from), source, destination, done + 1, count)
     prove before.copy_at(from) == no_copy or before.can_share_with(from, destination + done)
     if step is some(blocks) {
-      sharing_goes_on(start, before, now, source, destination, done, done + blocks)
+      sharing_goes_on(start, before, now, source, destination, done, min(done + blocks, count))
     }
   }
 }
