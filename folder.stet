@@ -44,11 +44,11 @@ fn Tail.cut_off(self) fails io.Error {
 
 // Where the latest flush stopped. The next one starts by recovering from there.
 type State =
-  | finished  // It succeeded.
-  | unsynced  // Nothing is left over, but the names may not all be on the disk.
-  | writing(Tail?)  // Some of its bytes may be in the draft, or in the tail.
+  | finished                // It succeeded.
+  | unsynced                // Nothing is left over, but the names may not all be on the disk.
+  | writing(Tail?)          // Some of its bytes may be in the draft, or in the tail.
   | renaming(Flush, Tail?)  // Its bytes are on the disk, and it may or may not have taken effect.
-  | replacing(Flush)  // It has taken effect in a new log, and this earlier one is still there.
+  | replacing(Flush)        // It has taken effect in a new log, and this earlier one remains.
 
 pub unique type Folder {
   files: grants.Writable,
