@@ -346,5 +346,6 @@ or longer if it has no huge pages.
 ## Changing the package
 Start reading at dedup.stet, which has the public calls, and at NOTES.md, which has the rules that
 must always hold. The tests that use the package as a caller would are in tests/, and the scripts
-that run it at full size or on the real disk are in test/. To check a change, run
-`stet prove --thorough`, and then `stet test --thorough --scripts`.
+that run it at full size or on the real disk are in test/. Some of those build and run the programs
+in checks/ and drivers/. To check a change, run `stet prove --thorough`, and then
+`stet test --thorough --scripts`.

@@ -2,7 +2,7 @@
 # Backs up and restores devices with cp, on the real disk.
 set -e
 mkdir -p tmp
-stet build test/programs/device.stet --dev -o tmp/device
+stet build drivers/device.stet --dev -o tmp/device
 device=$PWD/tmp/device
 work=$(mktemp -d)
 trap 'rm -rf "$work"' EXIT

@@ -1,5 +1,5 @@
 #!/bin/sh
-# Builds and runs the checks in test/optimized/, side by side. A .stet script isn't optimized, and
+# Builds and runs the programs in checks/, side by side. A .stet script isn't optimized, and
 # these would then take four or five times as long, or miss a limit on time.
 mkdir -p tmp/optimized
 
@@ -9,7 +9,7 @@ check() {
 }
 
 started=
-for source in test/optimized/*.stet; do
+for source in checks/*.stet; do
   check "$source" &
   started="$started $!"
 done

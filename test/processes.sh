@@ -2,7 +2,7 @@
 # Has several processes use a folder, and kills them.
 set -e
 mkdir -p tmp
-stet build test/programs/server.stet -o tmp/server
+stet build drivers/server.stet -o tmp/server
 work=$(mktemp -d)
 trap 'stop; rm -rf "$work"' EXIT
 

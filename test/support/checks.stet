@@ -1,4 +1,4 @@
-// How the scripts in test/ check their answers.
+// How the scripts and the programs in checks/ check their answers.
 
 import dedup { Device }
 

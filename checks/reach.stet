@@ -4,9 +4,9 @@
 import dedup { Device, IndexSize, KeptDevice, block_size, default_index_bytes }
 import grants
 import io
-import ../support/builds { Blocks }
-import ../support/checks { Wrong }
-import ../support/folders { reopen }
+import ../test/support/builds { Blocks }
+import ../test/support/checks { Wrong }
+import ../test/support/folders { reopen }
 
 const gibibyte = 1 << 18
 

@@ -5,7 +5,7 @@ import clock { Timer }
 import dedup { KeptDevice, block_size, min_index_bytes }
 import grants
 import system { Stdout }
-import ../support/builds { filled }
+import ../test/support/builds { filled }
 
 const blocks = 200
 

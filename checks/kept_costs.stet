@@ -4,11 +4,11 @@ import dedup { IndexSize, KeptDevice, default_index_bytes, min_index_bytes }
 import grants
 import io
 import random
-import ../support/builds {
+import ../test/support/builds {
   Jobs, check_build, equal_files, one_job, run, write_build, write_in_order,
 }
-import ../support/checks { Wrong, check_use }
-import ../support/folders { folder_bytes, reopen }
+import ../test/support/checks { Wrong, check_use }
+import ../test/support/folders { folder_bytes, reopen }
 
 const mebibyte = 1 << 20
 const build_blocks = 1 << 18

@@ -3,8 +3,8 @@
 
 import dedup { Device, default_index_bytes }
 import random
-import ../support/builds { File, Jobs, equal_files, max_call, one_job, write_build }
-import ../support/checks { Wrong }
+import ../test/support/builds { File, Jobs, equal_files, max_call, one_job, write_build }
+import ../test/support/checks { Wrong }
 
 const max_jobs = 64
 const min_file_blocks = 4096

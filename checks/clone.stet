@@ -1,9 +1,9 @@
 // Clones a template that the index has forgotten, empty stretches, and a whole GiB.
 
 import dedup { Device, min_index_bytes }
-import ../support/builds { check_build, run, write_in_order }
-import ../support/checks { Wrong, check_use }
-import ../support/timing { elapsed }
+import ../test/support/builds { check_build, run, write_in_order }
+import ../test/support/checks { Wrong, check_use }
+import ../test/support/timing { elapsed }
 
 const template_blocks = 1 << 18
 const rounds = 5
